@@ -1,0 +1,14 @@
+# Notes
+
+## Open questions about the spec
+- **Does the start of a log count as a checkpoint?** Here it does, since a process can start over. So there's always a rollback line, though it may keep nothing.
+- **Does "can never be used" look ahead?** Here it does. A checkpoint isn't useless if it only lacks checkpoints that the other processes could still take, since a caller who deleted it would lose a usable one.
+- **May a message have several receivers?** Here it may not, as the spec links a send to one receive. A broadcast is a send for each receiver.
+
+## Rules that must always hold
+1. No cut that I'm given includes an event without all its causes.
+2. A rollback line is made of checkpoints, and keeps as much of every log as any consistent choice of checkpoints could.
+3. The earliest cut meets my condition in every process, and no consistent cut that meets it is earlier in any log. I'm told that there's none only if there's none.
+4. The messages in flight across a cut are exactly those sent inside it and not received inside it, each listed once.
+5. A checkpoint is called useless exactly when it can never be used, so deleting it never costs me a rollback line.
+6. Logs whose messages form a causal loop are refused, and the loop that I'm shown is really there. Logs that could have happened are accepted.
