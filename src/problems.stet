@@ -1,0 +1,35 @@
+// Why logs are refused.
+
+part of cuts
+
+pub type Problem =
+  | sent_twice(Text, Event, Event)
+  | received_twice(Text, Event, Event)
+  | never_sent(Text, Event)
+
+Problem is Shown {
+  fn text(self) -> Text {
+    match self {
+      :sent_twice(id, first, second) => "message {id} is sent twice, at {first} and at {second}"
+      :received_twice(id, first, second) =>
+        "message {id} is received twice, at {first} and at {second}"
+      :never_sent(id, receive) => "message {id} is received at {receive}, but no log sends it"
+    }
+  }
+}
+
+Event is Shown {
+  fn text(self) -> Text { "entry {@index} of log {@process}" }
+}
+
+// Whether the logs really have this problem, at the events that it names.
+pub spec fn has_problem(logs: [List<Entry>], problem: Problem) -> Bool {
+  match problem {
+    :sent_twice(id, first, second) =>
+      first != second and sends(logs, first, id) and sends(logs, second, id)
+    :received_twice(id, first, second) =>
+      first != second and receives(logs, first, id) and receives(logs, second, id)
+    :never_sent(id, receive) => receives(logs, receive, id)
+      and every event: Event { not sends(logs, event, id) }
+  }
+}
