@@ -3,7 +3,7 @@
 
 pub module
 
-part src/links, src/problems
+part src/links, src/loops, src/problems
 
 // One line of a process's log. A send and a receive with the same id are the two ends of a message.
 pub type Entry = local | checkpoint | send(Text) | receive(Text)
@@ -11,18 +11,28 @@ pub type Entry = local | checkpoint | send(Text) | receive(Text)
 // Names the entry logs[process][index].
 pub data Event { process: Size, index: Size }
 
+// The receive is none if no log has one.
+pub data Message { id: Text, send: Event, receive: Event? }
+
 // A log for each process, in which every receive has been matched with its send.
 pub type History { pub readonly logs: List<List<Entry>>, links: List<List<Link>> }
   claim are_linked(@logs, @links)
 
 // Accepts the logs if they could have happened. A message needn't have been received yet.
 pub fn History.new(take logs: List<List<Entry>>) -> History fails Problem {
-  claim if succeeds { result.logs == old logs and are_matched(old logs) }
+  claim if succeeds {
+    result.logs == old logs and are_matched(old logs) and has_no_loop(old logs)
+  }
+
   claim if fails problem { has_problem(old logs, problem) }
 
   links = link_messages(logs)
-  History { logs, links }
+  history = History { logs, links }
+  if history.find_loop() is some(messages) { fail :causal_loop(messages) }
+  history
 }
+
+fn Event.is_in(self, cut: [Size]) -> Bool { @index < cut[@process] }
 
 // The claims are written in terms of these definitions, which are never compiled.
 
@@ -56,4 +66,42 @@ pub spec fn are_matched(logs: [List<Entry>]) -> Bool {
           and (if receives(logs, event, id) and receives(logs, other, id) { event == other })
       }
   }
+}
+
+// The message has the id of its send, and the receive that the logs have for that, if any.
+pub spec fn has_message(logs: [List<Entry>], message: Message) -> Bool {
+  sends(logs, message.send, message.id) and every event: Event {
+    receives(logs, event, message.id) == (message.receive == event)
+  }
+}
+
+// Each message is received before the next is sent, and the last before the first is sent.
+pub spec fn is_loop(logs: [List<Entry>], messages: [Message]) -> Bool {
+  messages.size > 0
+    and (every message in messages { has_message(logs, message) })
+    and (every at in 1..messages.size { leads_to(messages[at - 1], messages[at]) })
+    and leads_to(messages[messages.size - 1], messages[0])
+}
+
+pub spec fn leads_to(earlier: Message, later: Message) -> Bool {
+  earlier.receive is some(receive)
+    and receive.process == later.send.process
+    and receive.index < later.send.index
+}
+
+pub spec fn has_no_loop(logs: [List<Entry>]) -> Bool {
+  every messages: List<Message> { not is_loop(logs, messages) }
+}
+
+// The cut has a position in every log.
+pub spec fn fits(logs: [List<Entry>], cut: [Size]) -> Bool {
+  cut.size == logs.size and every process, log in logs { cut[process] <= log.size }
+}
+
+pub spec fn includes(cut: [Size], event: Event) -> Bool {
+  event.process < cut.size and event.index < cut[event.process]
+}
+
+spec fn entries_after(logs: [List<Entry>], cut: [Size]) -> Int {
+  logs.sum(log => log.size) - cut.sum()
 }

@@ -5,6 +5,16 @@ part of cuts
 // Where the other end of an entry's message is. A send that nobody has received is unlinked.
 type Link = unlinked | sent_to(Event) | received_from(Event)
 
+fn History.link(self, event: Event) -> Link { @links[event.process][event.index] }
+
+fn History.message_of(self, send: Event) -> Message {
+  proved require has_event(@logs, send) and @logs[send.process][send.index] is :send(_)
+  claim result.send == send and has_message(@logs, result)
+
+  :send(id) = @logs[send.process][send.index] else never
+  Message { id, send, receive: if @link(send) is :sent_to(receive) { receive } else { none } }
+}
+
 fn link_messages(logs: [List<Entry>]) -> List<List<Link>> fails Problem {
   claim if succeeds { are_linked(logs, result) and are_matched(logs) }
   claim if fails problem { has_problem(logs, problem) }

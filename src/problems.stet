@@ -6,6 +6,8 @@ pub type Problem =
   | sent_twice(Text, Event, Event)
   | received_twice(Text, Event, Event)
   | never_sent(Text, Event)
+  // Each message is received before the next is sent, and the last before the first is sent.
+  | causal_loop(List<Message>)
 
 Problem is Shown {
   fn text(self) -> Text {
@@ -14,7 +16,18 @@ Problem is Shown {
       :received_twice(id, first, second) =>
         "message {id} is received twice, at {first} and at {second}"
       :never_sent(id, receive) => "message {id} is received at {receive}, but no log sends it"
+      :causal_loop(messages) => {
+        steps = messages.map(message => "{message}").join(", and then ")
+        "messages form a causal loop: {steps}, which is before the first send"
+      }
     }
+  }
+}
+
+Message is Shown {
+  fn text(self) -> Text {
+    receive = @receive else return "{@id} is sent at {@send} and never received"
+    "{@id} is sent at {@send} and received at {receive}"
   }
 }
 
@@ -31,5 +44,6 @@ pub spec fn has_problem(logs: [List<Entry>], problem: Problem) -> Bool {
       first != second and receives(logs, first, id) and receives(logs, second, id)
     :never_sent(id, receive) => receives(logs, receive, id)
       and every event: Event { not sends(logs, event, id) }
+    :causal_loop(messages) => is_loop(logs, messages)
   }
 }

@@ -1,5 +1,6 @@
 // Logs for the other tests.
 import cuts { Entry, Event }
+import random
 
 // Reads logs such as "!a # | . ?a", where a bar separates the processes. "!a" sends the message a,
 // "?a" receives it, "#" is a checkpoint and "." is a local event.
@@ -18,3 +19,27 @@ fn parse_entry(word: Str) -> Entry {
 }
 
 pub fn at(process: Size, index: Size) -> Event { Event { process, index } }
+
+// The logs of a run that really happened, in which messages overtake each other or never arrive.
+pub fn random_run(seed: Int, processes: Size, steps: Size) -> List<List<Entry>> {
+  var rng = random.new(u64(seed)), logs = List.filled(processes, List<Entry>())
+  var in_flight = List<Text>()
+  for step in 0..steps {
+    edit log = logs[rng.below(processes)]
+    match rng.below(10) {
+      0 => log.push(:local)
+      1..=3 => log.push(:checkpoint)
+      4..=7 if not in_flight.is_empty() =>
+        log.push(:receive(in_flight.swap_remove(rng.below(in_flight.size))))
+      else => {
+        log.push(:send("m{step}"))
+        in_flight.push("m{step}")
+      }
+    }
+  }
+
+  logs
+}
+
+// Few enough events that the model can try every cut.
+pub fn small_run(seed: Int) -> List<List<Entry>> { random_run(seed, 1 + seed % 4, seed % 23) }

@@ -1,0 +1,95 @@
+// Looks for a causal loop, by replaying the logs.
+
+part of cuts
+
+// A process that can't get past a receive until the replay has reached the send.
+data Wait { send: Event, receive: Event }
+
+// Replays each log in turn. When a receive has to wait, the replay switches to the sender's log, so
+// the waits form a chain. There's a loop if the chain comes back to a process that's in it.
+fn History.find_loop(self) -> List<Message>? {
+  claim if result is some(messages) { is_loop(@logs, messages) } else { has_no_loop(@logs) }
+  claim terminates
+
+  var replayed = List.filled(@logs.size, Size(0)), chain = List<Wait>()
+  var place_in_chain: List<Size?> = List.filled(@logs.size, none)
+  for first in 0..@logs.size {
+    invariant fits(@logs, replayed) and is_clear_of_loops(@logs, replayed)
+    invariant every process in 0..first { replayed[process] == @logs[process].size }
+    invariant chain.is_empty() and is_chain(@logs, replayed, chain, place_in_chain)
+
+    while replayed[first] < @logs[first].size {
+      invariant fits(@logs, replayed) and is_clear_of_loops(@logs, replayed)
+      invariant every process in 0..first { replayed[process] == @logs[process].size }
+      invariant is_chain(@logs, replayed, chain, place_in_chain)
+      invariant chain.is_empty() or chain[0].receive.process == first
+      decreases (entries_after(@logs, replayed), place_in_chain.count(place => place is none))
+
+      process = chain.last()?.send.process else first
+      if place_in_chain[process] is some(place) { return @loop_of(chain[place..]) }
+
+      next = Event { process, index: replayed[process] }
+      if @link(next) is :received_from(send) and not send.is_in(replayed) {
+        place_in_chain[process] = chain.size
+        chain.push(Wait { send, receive: next })
+        continue
+      }
+
+      replayed[process] += 1
+      if chain.last() is some(wait) and wait.send == next {
+        place_in_chain[wait.receive.process] = none
+        _ = chain.pop()
+      }
+    }
+  }
+
+  none
+}
+
+// Each wait is caused by the next, so the messages come in the opposite order.
+fn History.loop_of(self, waits: [Wait]) -> List<Message> {
+  proved require is_ring(@logs, waits)
+  claim is_loop(@logs, result)
+
+  List.filled_by(waits.size, at => @message_of(waits[waits.size - 1 - at].send))
+}
+
+// No message of any loop has been received inside the cut.
+spec fn is_clear_of_loops(logs: [List<Entry>], cut: [Size]) -> Bool {
+  every messages: List<Message> {
+    if is_loop(logs, messages) {
+      every message in messages {
+        message.receive is some(receive) and not includes(cut, receive)
+      }
+    }
+  }
+}
+
+spec fn is_ring(logs: [List<Entry>], waits: [Wait]) -> Bool {
+  waits.size > 0
+    and (every wait in waits { is_message(logs, wait.send, wait.receive) })
+    and (every at in 1..waits.size { holds_up(waits[at], waits[at - 1]) })
+    and holds_up(waits[0], waits[waits.size - 1])
+}
+
+spec fn holds_up(cause: Wait, wait: Wait) -> Bool {
+  cause.receive.process == wait.send.process and cause.receive.index < wait.send.index
+}
+
+spec fn is_chain(logs: [List<Entry>], cut: [Size], chain: [Wait], places: [Size?]) -> Bool {
+  places.size == logs.size
+    and (every place, wait in chain {
+      is_message(logs, wait.send, wait.receive)
+        and not includes(cut, wait.send)
+        and cut[wait.receive.process] == wait.receive.index
+        and places[wait.receive.process] == place
+    })
+    and (every place in 1..chain.size {
+      chain[place - 1].send.process == chain[place].receive.process
+    })
+    and every process in 0..logs.size {
+      if places[process] is some(place) {
+        place < chain.size and chain[place].receive.process == process
+      }
+    }
+}

@@ -1,0 +1,63 @@
+import cuts { History, Message }
+import random
+import ./model
+import ./samples { at, parse, random_run, small_run }
+
+fn loop_in(text: Str) -> List<Text> {
+  _ = History.new(parse(text)) catch :causal_loop(messages) {
+    return messages.map(message => message.id)
+  }
+
+  []
+}
+
+test "two processes can't each answer the other" {
+  logs = parse("?b !a | ?a !b")
+  expect History.new(logs) fails :causal_loop([
+    Message { id: "a", send: at(0, 1), receive: at(1, 0) },
+    Message { id: "b", send: at(1, 1), receive: at(0, 0) },
+  ])
+
+  _ = History.new(logs) catch problem {
+    expect "{problem}"
+      == "messages form a causal loop: "
+        + "a is sent at entry 1 of log 0 and received at entry 0 of log 1, and then "
+        + "b is sent at entry 1 of log 1 and received at entry 0 of log 0, "
+        + "which is before the first send"
+  }
+}
+
+test "a process can't receive its own message before it sends it" {
+  expect loop_in("?a . !a") == ["a"]
+}
+
+test "messages that only wait for a loop aren't shown as part of it" {
+  expect loop_in("?x | !y ?c !a !x | ?y ?a !b | ?b !c") == ["a", "b", "c"]
+}
+
+test "a run that happened is accepted" {
+  logs = small_run(each(0..200))
+  expect History.new(logs).logs == logs
+}
+
+test "shuffled logs are refused exactly when they have a loop, and the loop is real" {
+  var rng = random.new(1), refused = 0
+  for seed in 0..1000 {
+    var logs = random_run(seed, 1 + seed % 6, seed % 31)
+    for edit log in logs { rng.shuffle(edit log) }
+    _ = History.new(logs) catch :causal_loop(shown) {
+      expect not shown.is_empty()
+      for place, message in shown {
+        expect model.messages(logs).has(message)
+        expect model.leads_to(message, shown[(place + 1) % shown.size])
+      }
+
+      refused += 1
+      continue
+    }
+
+    expect not model.has_loop(logs)
+  }
+
+  expect 200 < refused < 800  // Both answers came up often.
+}
