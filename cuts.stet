@@ -3,7 +3,7 @@
 
 pub module
 
-part src/links, src/loops, src/problems
+part src/crossing, src/links, src/loops, src/problems
 
 // One line of a process's log. A send and a receive with the same id are the two ends of a message.
 pub type Entry = local | checkpoint | send(Text) | receive(Text)
@@ -13,6 +13,9 @@ pub data Event { process: Size, index: Size }
 
 // The receive is none if no log has one.
 pub data Message { id: Text, send: Event, receive: Event? }
+
+// How many entries of each log are inside the cut, from none of them to all.
+pub type Cut = List<Size>
 
 // A log for each process, in which every receive has been matched with its send.
 pub type History { pub readonly logs: List<List<Entry>>, links: List<List<Link>> }
@@ -100,6 +103,26 @@ pub spec fn fits(logs: [List<Entry>], cut: [Size]) -> Bool {
 
 pub spec fn includes(cut: [Size], event: Event) -> Bool {
   event.process < cut.size and event.index < cut[event.process]
+}
+
+// Nothing is received before it's sent.
+pub spec fn is_consistent_cut(logs: [List<Entry>], cut: [Size]) -> Bool {
+  fits(logs, cut) and every send: Event, receive: Event {
+    if is_message(logs, send, receive) and includes(cut, receive) { includes(cut, send) }
+  }
+}
+
+pub spec fn is_in_flight(logs: [List<Entry>], cut: [Size], message: Message) -> Bool {
+  has_message(logs, message)
+    and includes(cut, message.send)
+    and not (message.receive is some(receive) and includes(cut, receive))
+}
+
+// In the order of their sends, log by log, so none comes twice.
+pub spec fn are_in_order(messages: [Message]) -> Bool {
+  every at in 1..messages.size {
+    is_before(messages[at - 1].send, messages[at].send.process, messages[at].send.index)
+  }
 }
 
 spec fn entries_after(logs: [List<Entry>], cut: [Size]) -> Int {

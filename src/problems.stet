@@ -1,4 +1,4 @@
-// Why logs are refused.
+// Why logs or a cut are refused.
 
 part of cuts
 
@@ -20,6 +20,20 @@ Problem is Shown {
         steps = messages.map(message => "{message}").join(", and then ")
         "messages form a causal loop: {steps}, which is before the first send"
       }
+    }
+  }
+}
+
+// The cut isn't one of this history.
+pub type BadCut =
+  | wrong_size(Size, Size)  // The numbers of positions and of logs.
+  | past_the_end(Size)      // The process whose position is too large.
+
+BadCut is Shown {
+  fn text(self) -> Text {
+    match self {
+      :wrong_size(positions, logs) => "the cut has {positions.with_noun("position", "positions")} for {logs.with_noun("log", "logs")}"
+      :past_the_end(process) => "the cut is past the end of log {process}"
     }
   }
 }

@@ -1,5 +1,5 @@
 // A slow model, written from the spec's words. It calls none of the package's functions.
-import cuts { Entry, Event, Message }
+import cuts { Cut, Entry, Event, Message }
 
 pub fn events(logs: [List<Entry>]) -> List<Event> {
   var found = List<Event>()
@@ -45,4 +45,30 @@ pub fn has_loop(logs: [List<Entry>]) -> Bool {
   }
 
   false
+}
+
+pub fn all_cuts(logs: [List<Entry>]) -> List<Cut> {
+  var found: List<Cut> = [[]]
+  for log in logs {
+    found = found.flat_map(cut => List.filled_by(log.size + 1, position => cut + [Size(position)]))
+  }
+
+  found
+}
+
+fn kept_entries(logs: [List<Entry>], cut: Cut) -> List<Entry> {
+  var kept = List<Entry>()
+  for process, log in logs { kept.extend(log[..cut[process]]) }
+  kept
+}
+
+pub fn is_consistent(logs: [List<Entry>], cut: Cut) -> Bool {
+  kept = kept_entries(logs, cut)
+  kept.all(entry => if entry is :receive(id) { kept.has(:send(id)) } else { true })
+}
+
+pub fn in_flight(logs: [List<Entry>], cut: Cut) -> List<Message> {
+  kept = kept_entries(logs, cut)
+  messages(logs)
+    .filter(message => kept.has(:send(message.id)) and not kept.has(:receive(message.id)))
 }

@@ -1,0 +1,80 @@
+// Questions about a cut that the caller chose.
+
+part of cuts
+
+// Whether everything that's received inside the cut is sent inside it too.
+pub fn History.is_consistent(self, cut: [Size]) -> Bool fails BadCut {
+  claim fails == not fits(@logs, cut)
+  claim if succeeds { result == is_consistent_cut(@logs, cut) }
+
+  @check_fit(cut)
+  for process, position in cut {
+    invariant has_causes_before(@logs, cut, process, 0)
+
+    for index in 0..position {
+      invariant has_causes_before(@logs, cut, process, index)
+
+      :received_from(send) = @link(Event { process, index }) else continue
+      if not send.is_in(cut) { return false }
+    }
+  }
+
+  true
+}
+
+// Returns the messages that are sent inside the cut, and received after it or never. They're in the
+// order of their sends, log by log. The cut needn't be consistent.
+pub fn History.in_flight(self, cut: [Size]) -> List<Message> fails BadCut {
+  claim fails == not fits(@logs, cut)
+  claim if succeeds {
+    are_in_order(result)
+      and every message: Message { result.has(message) == is_in_flight(@logs, cut, message) }
+  }
+
+  @check_fit(cut)
+  var messages = List<Message>()
+  for process, position in cut {
+    invariant lists_in_flight_before(@logs, cut, messages, process, 0)
+
+    for index in 0..position {
+      invariant lists_in_flight_before(@logs, cut, messages, process, index)
+
+      if @logs[process][index] is not :send(_) { continue }
+      send = Event { process, index }
+      if @link(send) is :sent_to(receive) and receive.is_in(cut) { continue }
+      messages.push(@message_of(send))
+    }
+  }
+
+  messages
+}
+
+fn History.check_fit(self, cut: [Size]) fails BadCut {
+  claim fails == not fits(@logs, cut)
+
+  if cut.size != @logs.size { fail :wrong_size(cut.size, @logs.size) }
+  for process, log in @logs {
+    if cut[process] > log.size { fail :past_the_end(process) }
+  }
+}
+
+spec fn has_causes_before(logs: [List<Entry>], cut: [Size], process: Int, index: Int) -> Bool {
+  every send: Event, receive: Event {
+    if is_message(logs, send, receive) and is_before(receive, process, index) {
+      if includes(cut, receive) { includes(cut, send) }
+    }
+  }
+}
+
+spec fn lists_in_flight_before(
+  logs: [List<Entry>],
+  cut: [Size],
+  messages: [Message],
+  process: Int,
+  index: Int,
+) -> Bool {
+  are_in_order(messages) and every message: Message {
+    messages.has(message)
+      == (is_in_flight(logs, cut, message) and is_before(message.send, process, index))
+  }
+}
