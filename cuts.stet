@@ -3,7 +3,7 @@
 
 pub module
 
-part src/crossing, src/links, src/loops, src/problems
+part src/crossing, src/earliest, src/links, src/loops, src/problems
 
 // One line of a process's log. A send and a receive with the same id are the two ends of a message.
 pub type Entry = local | checkpoint | send(Text) | receive(Text)
@@ -110,6 +110,20 @@ pub spec fn is_consistent_cut(logs: [List<Entry>], cut: [Size]) -> Bool {
   fits(logs, cut) and every send: Event, receive: Event {
     if is_message(logs, send, receive) and includes(cut, receive) { includes(cut, send) }
   }
+}
+
+// A consistent cut where every process meets the condition.
+pub spec fn is_answer(
+  logs: [List<Entry>],
+  holds: pure fn(Size, Size) -> Bool,
+  cut: [Size],
+) -> Bool {
+  is_consistent_cut(logs, cut) and every process in 0..logs.size { holds(process, cut[process]) }
+}
+
+// The first cut is no later than the second in any log.
+pub spec fn is_within(inner: [Size], outer: [Size]) -> Bool {
+  inner.size == outer.size and every process in 0..inner.size { inner[process] <= outer[process] }
 }
 
 pub spec fn is_in_flight(logs: [List<Entry>], cut: [Size], message: Message) -> Bool {

@@ -72,3 +72,22 @@ pub fn in_flight(logs: [List<Entry>], cut: Cut) -> List<Message> {
   messages(logs)
     .filter(message => kept.has(:send(message.id)) and not kept.has(:receive(message.id)))
 }
+
+// The consistent cuts whose positions are all allowed.
+pub fn choices(logs: [List<Entry>], is_allowed: fn(Size, Size) -> Bool) -> List<Cut> {
+  all_cuts(logs).filter(cut => {
+    for process, position in cut {
+      if not is_allowed(process, position) { return false }
+    }
+
+    is_consistent(logs, cut)
+  })
+}
+
+pub fn is_no_later(cut: Cut, other: Cut) -> Bool {
+  for process, position in cut {
+    if position > other[process] { return false }
+  }
+
+  true
+}

@@ -43,3 +43,9 @@ pub fn random_run(seed: Int, processes: Size, steps: Size) -> List<List<Entry>> 
 
 // Few enough events that the model can try every cut.
 pub fn small_run(seed: Int) -> List<List<Entry>> { random_run(seed, 1 + seed % 4, seed % 23) }
+
+// A condition that comes and goes, as a flag for each position of each log.
+pub fn random_flags(seed: Int, logs: [List<Entry>]) -> List<List<Bool>> {
+  var rng = random.new(u64(seed) + 1_000_000)
+  logs.map(log => List.filled_by(log.size + 1, _ => rng.chance(0.5)))
+}

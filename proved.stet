@@ -1,0 +1,8 @@
+// This file is only here for its proofs. The package's users can't import it.
+import ./cuts { Cut, History }
+
+// A function that takes a condition is proved for the conditions that the package passes to it.
+// Any condition can be written as the set of positions where it holds, so this covers them all.
+pub fn earliest_in(history: History, positions: Set<(Size, Size)>) -> Cut? {
+  history.earliest_cut((process, position) => positions.has((process, position)))
+}

@@ -1,0 +1,99 @@
+// Finds the earliest consistent cut at which every process meets a condition.
+
+part of cuts
+
+// Returns the consistent cut where `holds(process, position)` is true of every process, and that's
+// no later in any log than another such cut. Returns none if there's no such cut.
+//
+// The condition is about the state after the first `position` entries of that process's log. It may
+// become true and then false again. It's asked at most once about each position.
+pub fn History.earliest_cut(self, holds: pure fn(Size, Size) -> Bool) -> Cut? {
+  claim if result is some(cut) { is_answer(@logs, holds, cut) }
+  claim every other: Cut {
+    if is_answer(@logs, holds, other) { result is some(cut) and is_within(cut, other) }
+  }
+
+  claim terminates
+
+  // A position only moves forward, and only when every answer has to be further on. `needed` has
+  // the sends of the receives that were passed on the way.
+  var cut: Cut = List.filled(@logs.size, Size(0)), needed = List<Event>()
+  for process in 0..@logs.size {
+    invariant is_lower_bound(@logs, holds, cut, needed)
+    invariant every done in 0..process { holds(done, cut[done]) }
+
+    if not @advance(edit cut, edit needed, process, 0, holds) { return none }
+  }
+
+  while needed.last() is some(send) {
+    invariant is_lower_bound(@logs, holds, cut, needed)
+    invariant every process in 0..@logs.size { holds(process, cut[process]) }
+    decreases (entries_after(@logs, cut), needed.size)
+
+    if send.is_in(cut) {
+      _ = needed.pop()
+    } else if not @advance(edit cut, edit needed, send.process, send.index + 1, holds) {
+      return none
+    }
+  }
+
+  cut
+}
+
+// Moves a process to its first position from `least` on where the condition holds, or returns false
+// if there's none.
+fn History.advance(
+  self,
+  edit cut: Cut,
+  edit needed: List<Event>,
+  process: Size,
+  least: Size,
+  holds: pure fn(Size, Size) -> Bool,
+) -> Bool {
+  proved require process < @logs.size and is_lower_bound(@logs, holds, cut, needed)
+  proved require every other: Cut {
+    if is_answer(@logs, holds, other) { least <= other[process] }
+  }
+
+  claim if result {
+    is_lower_bound(@logs, holds, cut, needed)
+      and cut == (old cut).with_item_at(process, cut[process])
+      and least <= cut[process]
+      and holds(process, cut[process])
+  } else {
+    every other: Cut { not is_answer(@logs, holds, other) }
+  }
+
+  while cut[process] < least or not holds(process, cut[process]) {
+    invariant is_lower_bound(@logs, holds, cut, needed)
+    invariant cut == (old cut).with_item_at(process, cut[process])
+    decreases @logs[process].size - cut[process]
+
+    if cut[process] == @logs[process].size { return false }
+    if @link(Event { process, index: cut[process] }) is :received_from(send) { needed.push(send) }
+    cut[process] += 1
+  }
+
+  true
+}
+
+// Every answer includes the cut and the needed sends, and those are all that the cut lacks.
+spec fn is_lower_bound(
+  logs: [List<Entry>],
+  holds: pure fn(Size, Size) -> Bool,
+  cut: [Size],
+  needed: [Event],
+) -> Bool {
+  fits(logs, cut)
+    and (every send in needed { has_event(logs, send) })
+    and (every send: Event, receive: Event {
+      if is_message(logs, send, receive) and includes(cut, receive) {
+        includes(cut, send) or needed.has(send)
+      }
+    })
+    and every other: Cut {
+      if is_answer(logs, holds, other) {
+        is_within(cut, other) and every send in needed { includes(other, send) }
+      }
+    }
+}
