@@ -3,7 +3,7 @@
 
 pub module
 
-part src/crossing, src/earliest, src/links, src/loops, src/problems
+part src/crossing, src/earliest, src/latest, src/links, src/loops, src/problems
 
 // One line of a process's log. A send and a receive with the same id are the two ends of a message.
 pub type Entry = local | checkpoint | send(Text) | receive(Text)
@@ -119,6 +119,15 @@ pub spec fn is_answer(
   cut: [Size],
 ) -> Bool {
   is_consistent_cut(logs, cut) and every process in 0..logs.size { holds(process, cut[process]) }
+}
+
+pub spec fn is_restorable(log: [Entry], position: Int) -> Bool {
+  position == 0 or (0 < position <= log.size and log[position - 1] is :checkpoint)
+}
+
+// A consistent set of checkpoints.
+pub spec fn is_recovery(logs: [List<Entry>], cut: [Size]) -> Bool {
+  is_consistent_cut(logs, cut) and every process, log in logs { is_restorable(log, cut[process]) }
 }
 
 // The first cut is no later than the second in any log.

@@ -6,3 +6,7 @@ import ./cuts { Cut, History }
 pub fn earliest_in(history: History, positions: Set<(Size, Size)>) -> Cut? {
   history.earliest_cut((process, position) => positions.has((process, position)))
 }
+
+pub fn latest_in(history: History, positions: Set<(Size, Size)>) -> Cut? {
+  history.latest_cut((process, position) => positions.has((process, position)))
+}

@@ -91,3 +91,13 @@ pub fn is_no_later(cut: Cut, other: Cut) -> Bool {
 
   true
 }
+
+// The start of the log, and the position after each checkpoint.
+pub fn restore_points(log: [Entry]) -> List<Size> {
+  var points: List<Size> = [0]
+  for index, entry in log {
+    if entry is :checkpoint { points.push(index + 1) }
+  }
+
+  points
+}

@@ -1,0 +1,123 @@
+// Finds the latest consistent cut at which every process meets a condition, such as being at a
+// checkpoint. It mirrors the search for the earliest.
+
+part of cuts
+
+// Returns the latest consistent set of checkpoints. Each position is just after a checkpoint, or is
+// 0 if that process has to start over.
+pub fn History.rollback_line(self) -> Cut {
+  claim is_recovery(@logs, result)
+  claim every other: Cut {
+    if is_recovery(@logs, other) { is_within(other, result) }
+  }
+
+  claim never panics
+
+  // Starting over is always consistent, so the search has an answer.
+  prove is_recovery(@logs, List.filled(@logs.size, Size(0)))
+
+  @latest_cut((process, position) => @can_restore(process, position)) else never
+}
+
+// Whether a position is the start of that process's log, or is just after a checkpoint.
+pub fn History.can_restore(self, process: Size, position: Size) -> Bool {
+  claim result == (process < @logs.size and is_restorable(@logs[process], position))
+
+  log = @logs.get(process) else return false
+  position == 0 or log.get(position - 1) is some(:checkpoint)
+}
+
+// Returns the consistent cut where `holds(process, position)` is true of every process, and that's
+// no earlier in any log than another such cut. Returns none if there's no such cut.
+//
+// The condition is like that of earliest_cut.
+pub fn History.latest_cut(self, holds: pure fn(Size, Size) -> Bool) -> Cut? {
+  claim if result is some(cut) { is_answer(@logs, holds, cut) }
+  claim every other: Cut {
+    if is_answer(@logs, holds, other) { result is some(cut) and is_within(other, cut) }
+  }
+
+  claim terminates
+
+  // A position only moves back, and only when every answer has to be further back. `orphans` has
+  // the receives of the sends that were undone on the way.
+  var cut: Cut = @logs.map(log => log.size), orphans = List<Event>()
+  for process, log in @logs {
+    invariant is_upper_bound(@logs, holds, cut, orphans)
+    invariant every done in 0..process { holds(done, cut[done]) }
+
+    if not @retreat(edit cut, edit orphans, process, log.size, holds) { return none }
+  }
+
+  while orphans.last() is some(receive) {
+    invariant is_upper_bound(@logs, holds, cut, orphans)
+    invariant every process in 0..@logs.size { holds(process, cut[process]) }
+    decreases (cut.sum(), orphans.size)
+
+    if not receive.is_in(cut) {
+      _ = orphans.pop()
+    } else if not @retreat(edit cut, edit orphans, receive.process, receive.index, holds) {
+      return none
+    }
+  }
+
+  cut
+}
+
+// Moves a process back to its last position up to `most` where the condition holds, or returns
+// false if there's none.
+fn History.retreat(
+  self,
+  edit cut: Cut,
+  edit orphans: List<Event>,
+  process: Size,
+  most: Size,
+  holds: pure fn(Size, Size) -> Bool,
+) -> Bool {
+  proved require process < @logs.size and is_upper_bound(@logs, holds, cut, orphans)
+  proved require every other: Cut {
+    if is_answer(@logs, holds, other) { other[process] <= most }
+  }
+
+  claim if result {
+    is_upper_bound(@logs, holds, cut, orphans)
+      and cut == (old cut).with_item_at(process, cut[process])
+      and cut[process] <= most
+      and holds(process, cut[process])
+  } else {
+    every other: Cut { not is_answer(@logs, holds, other) }
+  }
+
+  while cut[process] > most or not holds(process, cut[process]) {
+    invariant is_upper_bound(@logs, holds, cut, orphans)
+    invariant cut == (old cut).with_item_at(process, cut[process])
+    decreases cut[process]
+
+    if cut[process] == 0 { return false }
+    cut[process] -= 1
+    if @link(Event { process, index: cut[process] }) is :sent_to(receive) { orphans.push(receive) }
+  }
+
+  true
+}
+
+// Every answer is within the cut and leaves out the orphans, and no other receive lacks its send.
+spec fn is_upper_bound(
+  logs: [List<Entry>],
+  holds: pure fn(Size, Size) -> Bool,
+  cut: [Size],
+  orphans: [Event],
+) -> Bool {
+  fits(logs, cut)
+    and (every receive in orphans { has_event(logs, receive) })
+    and (every send: Event, receive: Event {
+      if is_message(logs, send, receive) and includes(cut, receive) {
+        includes(cut, send) or orphans.has(receive)
+      }
+    })
+    and every other: Cut {
+      if is_answer(logs, holds, other) {
+        is_within(other, cut) and every receive in orphans { not includes(other, receive) }
+      }
+    }
+}
