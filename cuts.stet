@@ -4,6 +4,7 @@
 pub module
 
 part src/crossing, src/earliest, src/latest, src/links, src/loops, src/problems
+part src/useless, src/useless_proof
 
 // One line of a process's log. A send and a receive with the same id are the two ends of a message.
 pub type Entry = local | checkpoint | send(Text) | receive(Text)
@@ -128,6 +129,22 @@ pub spec fn is_restorable(log: [Entry], position: Int) -> Bool {
 // A consistent set of checkpoints.
 pub spec fn is_recovery(logs: [List<Entry>], cut: [Size]) -> Bool {
   is_consistent_cut(logs, cut) and every process, log in logs { is_restorable(log, cut[process]) }
+}
+
+// A process that's at the end of its log could still take a checkpoint there.
+pub spec fn is_stop(log: [Entry], position: Int) -> Bool {
+  is_restorable(log, position) or position == log.size
+}
+
+// A consistent set of checkpoints, some of which may not have been taken yet.
+pub spec fn is_possible_recovery(logs: [List<Entry>], cut: [Size]) -> Bool {
+  is_consistent_cut(logs, cut) and every process, log in logs { is_stop(log, cut[process]) }
+}
+
+pub spec fn is_useless(logs: [List<Entry>], event: Event) -> Bool {
+  has_event(logs, event) and logs[event.process][event.index] is :checkpoint and every cut: Cut {
+    if is_possible_recovery(logs, cut) { cut[event.process] != event.index + 1 }
+  }
 }
 
 // The first cut is no later than the second in any log.

@@ -101,3 +101,13 @@ pub fn restore_points(log: [Entry]) -> List<Size> {
 
   points
 }
+
+// The checkpoints that aren't in any consistent set, even if every process takes one more now.
+pub fn useless_checkpoints(logs: [List<Entry>]) -> List<Event> {
+  later = logs.map(log => log + [Entry.checkpoint])
+  usable = choices(later, (process, position) => restore_points(later[process]).has(position))
+  events(logs).filter(event => {
+    logs[event.process][event.index] is :checkpoint
+      and not usable.any(cut => cut[event.process] == event.index + 1)
+  })
+}

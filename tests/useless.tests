@@ -1,0 +1,59 @@
+import cuts { Event, History }
+import ./model
+import ./samples { at, parse, random_run, small_run }
+
+fn useless(text: Str) -> List<Event> { History.new(parse(text)).useless_checkpoints() }
+
+test "a checkpoint between a request and its reply is useless if the asker took none" {
+  expect useless("!ask ?reply | ?ask # !reply") == [at(1, 1)]
+  expect useless("!ask # ?reply | ?ask # !reply") == []
+}
+
+test "the messages needn't cause each other" {
+  // Process 2 sends c before it receives b, but it can't stop between the two.
+  expect useless("?c # !a | ?a !b | !c ?b") == [at(0, 1)]
+  expect useless("?c # !a | !b ?a | !c ?b") == [at(0, 1)]
+  expect useless("?c # !a | !b # ?a | !c ?b") == []
+}
+
+test "each of several checkpoints in a row is listed" {
+  expect useless("!a ?b | # ?a # # . # !b #") == [at(1, 2), at(1, 3), at(1, 5)]
+}
+
+test "a checkpoint isn't useless if it only lacks one that could still be taken" {
+  expect useless("!a | ?a #") == []
+  expect History.new(parse("!a | ?a #")).rollback_line() == [0, 0]
+}
+
+test "logs with no checkpoints have no useless ones" {
+  expect useless(each("", "|", "!a ?b | ?a !b")) == []
+  expect History.new([]).useless_checkpoints() == []
+}
+
+test "small runs get the model's answer" {
+  var found = 0
+  for seed in 0..1500 {
+    // The smallest runs seldom have a useless checkpoint.
+    logs = if seed < 1000 { small_run(seed) } else { random_run(seed, 2 + seed % 3, 36) }
+    expected = model.useless_checkpoints(logs)
+    expect History.new(logs).useless_checkpoints() == expected
+    found += expected.size
+  }
+
+  expect found > 100
+}
+
+test "in larger runs, a checkpoint is useless when a search through it finds nothing" {
+  seed = each(0..60)
+  logs = random_run(seed, 2 + seed % 20, 300)
+  history = History.new(logs)
+  expected = model.events(logs).filter(event => {
+    logs[event.process][event.index] is :checkpoint
+      and history.earliest_cut((process, position) => {
+        if process == event.process { return position == event.index + 1 }
+        position == logs[process].size or history.can_restore(process, position)
+      }) is none
+  })
+
+  expect history.useless_checkpoints() == expected
+}
