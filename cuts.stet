@@ -29,6 +29,8 @@ pub fn History.new(take logs: List<List<Entry>>) -> History fails Problem {
   }
 
   claim if fails problem { has_problem(old logs, problem) }
+  claim never panics
+  claim terminates
 
   links = link_messages(logs)
   history = History { logs, links }

@@ -6,6 +6,8 @@ part of cuts
 pub fn History.is_consistent(self, cut: [Size]) -> Bool fails BadCut {
   claim fails == not fits(@logs, cut)
   claim if succeeds { result == is_consistent_cut(@logs, cut) }
+  claim never panics
+  claim terminates
 
   @check_fit(cut)
   for process, position in cut {
@@ -30,6 +32,9 @@ pub fn History.in_flight(self, cut: [Size]) -> List<Message> fails BadCut {
     are_in_order(result)
       and every message: Message { result.has(message) == is_in_flight(@logs, cut, message) }
   }
+
+  claim never panics
+  claim terminates
 
   @check_fit(cut)
   var messages = List<Message>()

@@ -12,6 +12,7 @@ pub fn History.rollback_line(self) -> Cut {
   }
 
   claim never panics
+  claim terminates
 
   // Starting over is always consistent, so the search has an answer.
   prove is_recovery(@logs, List.filled(@logs.size, Size(0)))
@@ -37,6 +38,7 @@ pub fn History.latest_cut(self, holds: pure fn(Size, Size) -> Bool) -> Cut? {
     if is_answer(@logs, holds, other) { result is some(cut) and is_within(other, cut) }
   }
 
+  claim never panics
   claim terminates
 
   // A position only moves back, and only when every answer has to be further back. `orphans` has

@@ -37,6 +37,7 @@ pub fn History.useless_checkpoints(self) -> List<Event> {
     is_before(result[at - 1], result[at].process, result[at].index)
   }
 
+  claim never panics
   claim terminates
 
   var sweep = Sweep { progress: List.filled(@logs.size, Progress {}) }
