@@ -1,0 +1,104 @@
+// Runs histories of millions of entries, in the shapes that would make a search recurse deeply or
+// take quadratic time. It prints how long each call takes, and fails if an answer is wrong.
+import cuts { Entry, History }
+import random
+
+const size = 500_000
+
+data WrongAnswer { question: Text }
+
+fn confirm<E>(question: Str, is_right: fn() -> Bool fails E) {
+  start = Clock.monotonic()
+  if not is_right() { fail WrongAnswer { question } }
+  Console.print("  {question}: {(Clock.monotonic() - start).ms()} ms")
+}
+
+fn load(name: Str, take logs: List<List<Entry>>) -> History {
+  Console.print("{name}, with {logs.sum(log => log.size).with_commas()} entries")
+  start = Clock.monotonic()
+  history = History.new(logs)
+  Console.print("  new: {(Clock.monotonic() - start).ms()} ms")
+  history
+}
+
+// Each checkpoint of two processes is between a receive and a send that the other can't separate.
+fn dominoes() {
+  var asker = List<Entry>(), server = List<Entry>()
+  for round in 0..size {
+    asker.append([:send("ask {round}"), :receive("reply {round}"), :checkpoint])
+    server.append([:receive("ask {round}"), :checkpoint, :send("reply {round}")])
+  }
+
+  history = load("dominoes", [asker, server])
+  confirm("rollback_line", () => history.rollback_line() == [0, 0])
+  confirm("useless_checkpoints", () => history.useless_checkpoints().size == 2 * size - 1)
+}
+
+// Each process waits for the next, and the last waits for the first if the ring is closed.
+fn relay_logs(is_closed: Bool) -> List<List<Entry>> {
+  List.filled_by(size, process => {
+    if process == size - 1 and not is_closed { return [:send("{process}")] }
+    [:receive("{(process + 1) % size}"), :send("{process}"), :checkpoint]
+  })
+}
+
+fn relay() {
+  history = load("a relay", relay_logs(false))
+  confirm("rollback_line", () => history.rollback_line().all(position => position == 0))
+  confirm("useless_checkpoints", () => history.useless_checkpoints().is_empty())
+  confirm("earliest_cut", () => {
+    cut = history.earliest_cut((process, position) => process > 0 or position > 0) else return false
+    cut.sum() == 2 * size - 2
+  })
+
+  ring = relay_logs(true)
+  confirm("new, with a loop through every process", () => {
+    _ = History.new(ring) catch :causal_loop(messages) { return messages.size == size }
+    false
+  })
+}
+
+// A thousand processes send at random, and all take a checkpoint at the same moment halfway.
+fn chatter() {
+  var rng = random.new(1), logs = List.filled(1000, List<Entry>()), unread = List<Text>()
+  var halfway = List<Size>(), unread_halfway = 0
+  for step in 0..4 * size {
+    if step == 2 * size {
+      for edit log in logs { log.push(:checkpoint) }
+      halfway = logs.map(log => log.size)
+      unread_halfway = unread.size
+    }
+
+    edit log = logs[rng.below(1000)]
+    if rng.chance(0.1) { log.push(:checkpoint) }
+    if unread.is_empty() or rng.chance(0.5) {
+      log.push(:send("{step}"))
+      unread.push("{step}")
+    } else {
+      log.push(:receive(unread.swap_remove(rng.below(unread.size))))
+    }
+  }
+
+  history = load("chatter", logs)
+  confirm("is_consistent", () => history.is_consistent(halfway))
+  confirm("in_flight", () => history.in_flight(halfway).size == unread_halfway)
+  confirm("earliest_cut", () => {
+    history.earliest_cut((process, position) => position >= halfway[process]) == halfway
+  })
+
+  confirm("rollback_line", () => {
+    line = history.rollback_line()
+    List.filled_by(1000, process => line[process] >= halfway[process]).all(is_kept => is_kept)
+  })
+
+  confirm("useless_checkpoints", () => {
+    useless = history.useless_checkpoints()
+    not useless.is_empty() and useless.all(event => event.index + 1 != halfway[event.process])
+  })
+}
+
+fn main() {
+  dominoes()
+  relay()
+  chatter()
+}
