@@ -57,3 +57,17 @@ test "in larger runs, a checkpoint is useless when a search through it finds not
 
   expect history.useless_checkpoints() == expected
 }
+
+// The harm would be deleting a checkpoint that a later crash needs.
+test "a useless checkpoint is in no rollback line and stays useless, however the run goes on" {
+  seed = each(0..40)
+  var known = List<Event>()
+  for steps in 0..120 {
+    // With the same seed, each run is the one before it and one more step.
+    history = History.new(random_run(seed, 2 + seed % 4, steps))
+    line = history.rollback_line()
+    now = history.useless_checkpoints()
+    expect known.all(event => now.has(event) and line[event.process] != event.index + 1)
+    known = now
+  }
+}
