@@ -12,3 +12,12 @@
 4. The messages in flight across a cut are exactly those sent inside it and not received inside it, each listed once.
 5. A checkpoint is called useless exactly when it can never be used, so deleting it never costs me a rollback line.
 6. Logs whose messages form a causal loop are refused, and the loop that I'm shown is really there. Logs that could have happened are accepted.
+
+## Other rules
+- A message may be lost, may overtake another, and may go to its own sender.
+- Ids are compared byte for byte, across all the logs.
+- Logs have to be whole from their start. If a send was trimmed away and its receive wasn't, they're refused.
+- If logs have several problems, one is shown. A loop is looked for last, and the one that's shown may not be the shortest.
+- Messages in flight are in the order of their sends, and useless checkpoints in their own order, both log by log.
+- The messages in flight can be listed for a cut that isn't consistent. One that's received inside it but sent after it isn't among them.
+- With no processes, the only cut is the empty one, which is consistent and meets every condition.
