@@ -3,10 +3,17 @@ import ./cuts { Cut, History }
 
 // A function that takes a condition is proved for the conditions that the package passes to it.
 // Any condition can be written as the set of positions where it holds, so this covers them all.
+// A caller's own condition might panic or never end, so the claims that rule those out are here.
 pub fn earliest_in(history: History, positions: Set<(Size, Size)>) -> Cut? {
+  claim never panics
+  claim terminates
+
   history.earliest_cut((process, position) => positions.has((process, position)))
 }
 
 pub fn latest_in(history: History, positions: Set<(Size, Size)>) -> Cut? {
+  claim never panics
+  claim terminates
+
   history.latest_cut((process, position) => positions.has((process, position)))
 }

@@ -31,9 +31,9 @@ fn recover(history: History) {
 // Could the warehouse have had this message while the bank had yet to hear of the charge?
 fn ask_if_uncharged(history: History, id: Str) {
   received_at = history.logs[2].find(:receive(id)) else panic("the warehouse receives {id}")
-  moment = history.earliest_cut((process, position) => match names[process] {
-    "bank" => position == 0
-    "warehouse" => position > received_at
+  moment = history.earliest_cut((process, position) => match names.get(process) {
+    some("bank") => position == 0
+    some("warehouse") => position > received_at
     else => true
   })
 

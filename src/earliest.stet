@@ -13,9 +13,6 @@ pub fn History.earliest_cut(self, holds: pure fn(Size, Size) -> Bool) -> Cut? {
     if is_answer(@logs, holds, other) { result is some(cut) and is_within(cut, other) }
   }
 
-  claim never panics
-  claim terminates
-
   // A position only moves forward, and only when every answer has to be further on. `needed` has
   // the sends of the receives that were passed on the way.
   var cut: Cut = List.filled(@logs.size, Size(0)), needed = List<Event>()

@@ -38,9 +38,6 @@ pub fn History.latest_cut(self, holds: pure fn(Size, Size) -> Bool) -> Cut? {
     if is_answer(@logs, holds, other) { result is some(cut) and is_within(other, cut) }
   }
 
-  claim never panics
-  claim terminates
-
   // A position only moves back, and only when every answer has to be further back. `orphans` has
   // the receives of the sends that were undone on the way.
   var cut: Cut = @logs.map(log => log.size), orphans = List<Event>()
