@@ -11,8 +11,6 @@ pub fn History.is_consistent(self, cut: [Size]) -> Bool fails BadCut {
 
   @check_fit(cut)
   for process, position in cut {
-    invariant has_causes_before(@logs, cut, process, 0)
-
     for index in 0..position {
       invariant has_causes_before(@logs, cut, process, index)
 

@@ -17,7 +17,6 @@ pub fn History.earliest_cut(self, holds: pure fn(Size, Size) -> Bool) -> Cut? {
   // the sends of the receives that were passed on the way.
   var cut: Cut = List.filled(@logs.size, Size(0)), needed = List<Event>()
   for process in 0..@logs.size {
-    invariant is_lower_bound(@logs, holds, cut, needed)
     invariant every done in 0..process { holds(done, cut[done]) }
 
     if not @advance(edit cut, edit needed, process, 0, holds) { return none }
@@ -25,7 +24,6 @@ pub fn History.earliest_cut(self, holds: pure fn(Size, Size) -> Bool) -> Cut? {
 
   while needed.last() is some(send) {
     invariant is_lower_bound(@logs, holds, cut, needed)
-    invariant every process in 0..@logs.size { holds(process, cut[process]) }
     decreases (entries_after(@logs, cut), needed.size)
 
     if send.is_in(cut) {
@@ -64,7 +62,6 @@ fn History.advance(
 
   while cut[process] < least or not holds(process, cut[process]) {
     invariant is_lower_bound(@logs, holds, cut, needed)
-    invariant cut == (old cut).with_item_at(process, cut[process])
     decreases @logs[process].size - cut[process]
 
     if cut[process] == @logs[process].size { return false }

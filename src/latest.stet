@@ -50,7 +50,6 @@ pub fn History.latest_cut(self, holds: pure fn(Size, Size) -> Bool) -> Cut? {
 
   while orphans.last() is some(receive) {
     invariant is_upper_bound(@logs, holds, cut, orphans)
-    invariant every process in 0..@logs.size { holds(process, cut[process]) }
     decreases (cut.sum(), orphans.size)
 
     if not receive.is_in(cut) {

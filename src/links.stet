@@ -51,10 +51,6 @@ fn find_sends(logs: [List<Entry>]) -> Map<Text, Event> fails Problem {
 
   var senders = Map<Text, Event>()
   for process, log in logs {
-    invariant every id: Text, send: Event {
-      (senders.get(id) == send) == (sends(logs, send, id) and is_before(send, process, 0))
-    }
-
     for index, entry in log {
       invariant every id: Text, send: Event {
         (senders.get(id) == send) == (sends(logs, send, id) and is_before(send, process, index))

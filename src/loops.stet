@@ -15,7 +15,6 @@ fn History.find_loop(self) -> List<Message>? {
   var place_in_chain: List<Size?> = List.filled(@logs.size, none)
   for first in 0..@logs.size {
     invariant fits(@logs, replayed) and is_clear_of_loops(@logs, replayed)
-    invariant every process in 0..first { replayed[process] == @logs[process].size }
     invariant chain.is_empty() and is_chain(@logs, replayed, chain, place_in_chain)
 
     while replayed[first] < @logs[first].size {

@@ -42,9 +42,6 @@ pub fn History.useless_checkpoints(self) -> List<Event> {
 
   var sweep = Sweep { progress: List.filled(@logs.size, Progress {}) }
   for process, log in @logs {
-    invariant sweep.is_valid(@logs)
-    invariant every done in 0..process { sweep.progress[done].settled == @logs[done].size }
-
     while sweep.progress[process].settled < log.size {
       invariant sweep.is_valid(@logs)
       invariant every done in 0..process { sweep.progress[done].settled == @logs[done].size }
@@ -124,7 +121,6 @@ fn Sweep.merge_groups(edit self, logs: [List<Entry>], send: Event) {
 
   while @group_starts[@group_starts.size - 1] > @progress[send.process].place {
     invariant @is_valid(logs)
-    invariant self == Sweep { ..old self, group_starts: @group_starts }
 
     _ = @group_starts.pop()
   }
