@@ -83,7 +83,7 @@ fn chatter() {
   confirm("is_consistent", () => history.is_consistent(halfway))
   confirm("in_flight", () => history.in_flight(halfway).size == unread_halfway)
   confirm("earliest_cut", () => {
-    history.earliest_cut((process, position) => position >= halfway[process]) == halfway
+    history.earliest_cut((process, position) => halfway.get(process) == position) == halfway
   })
 
   confirm("rollback_line", () => {
