@@ -50,7 +50,20 @@ fn History.loop_of(self, waits: [Wait]) -> List<Message> {
   proved require is_ring(@logs, waits)
   claim is_loop(@logs, result)
 
-  List.filled_by(waits.size, at => @message_of(waits[waits.size - 1 - at].send))
+  last = waits.size - 1
+  var messages = List<Message>()
+  for at in 0..waits.size {
+    // Spelling this out saves the prover a long search.
+    invariant messages.size == at and every done, message in messages {
+      has_message(@logs, message)
+        and message.send == waits[last - done].send
+        and message.receive == waits[last - done].receive
+    }
+
+    messages.push(@message_of(waits[last - at].send))
+  }
+
+  messages
 }
 
 // No message of any loop has been received inside the cut.
