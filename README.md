@@ -59,7 +59,7 @@ These hold for all logs, and are stated in terms of the entries that you pass in
 - The earliest cut meets the condition, and no consistent cut that meets it is earlier in any log. It's none only if there's no such cut. The same goes for the latest, the other way around.
 - `is_consistent` and `in_flight` give exactly the answers above, with each message once, and refuse only cuts that don't fit the logs.
 - A checkpoint is listed as useless, once, exactly when no consistent cut passes through it whose other positions are checkpoints or ends of logs.
-- Every call ends, and none panics unless your condition does or memory runs out.
+- Every call ends without a panic, provided that your condition does too and memory doesn't run out.
 
 The searches that take a condition are proved for one that's any set of positions (proved.stet).
 

@@ -23,6 +23,8 @@ pub fn History.rollback_line(self) -> Cut {
 // Whether a position is the start of that process's log, or is just after a checkpoint.
 pub fn History.can_restore(self, process: Size, position: Size) -> Bool {
   claim result == (process < @logs.size and is_restorable(@logs[process], position))
+  claim never panics
+  claim terminates
 
   log = @logs.get(process) else return false
   position == 0 or log.get(position - 1) is some(:checkpoint)
