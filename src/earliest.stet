@@ -23,6 +23,7 @@ pub fn History.earliest_cut(self, holds: pure fn(Size, Size) -> Bool) -> Cut? {
   }
 
   while needed.last() is some(send) {
+    // Once nothing is needed, this makes the cut both consistent and the earliest.
     invariant is_lower_bound(@logs, holds, cut, needed)
     decreases (entries_after(@logs, cut), needed.size)
 
