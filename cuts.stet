@@ -3,6 +3,10 @@
 
 pub module
 
+// Neither line covers a caller's own condition.
+must not panic
+must terminate
+
 part src/crossing, src/earliest, src/latest, src/links, src/loops, src/problems
 part src/useless, src/useless_proof
 
@@ -38,7 +42,11 @@ pub fn History.new(take logs: List<List<Entry>>) -> History fails Problem {
   history
 }
 
-fn Event.is_in(self, cut: [Size]) -> Bool { @index < cut[@process] }
+fn Event.is_in(self, cut: [Size]) -> Bool {
+  proved require @process < cut.size
+
+  @index < cut[@process]
+}
 
 // The claims are written in terms of these definitions, which are never compiled.
 

@@ -44,10 +44,12 @@ fn History.advance(
   edit cut: Cut,
   edit needed: List<Event>,
   process: Size,
-  least: Size,
+  least: Int,
   holds: pure fn(Size, Size) -> Bool,
 ) -> Bool {
-  proved require process < @logs.size and is_lower_bound(@logs, holds, cut, needed)
+  // This isn't a `proved require`, as the indexes have to be safe whatever the condition is.
+  require process < cut.size and cut.size == @logs.size
+  proved require is_lower_bound(@logs, holds, cut, needed)
   proved require every other: Cut {
     if is_answer(@logs, holds, other) { least <= other[process] }
   }

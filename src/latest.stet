@@ -74,7 +74,9 @@ fn History.retreat(
   most: Size,
   holds: pure fn(Size, Size) -> Bool,
 ) -> Bool {
-  proved require process < @logs.size and is_upper_bound(@logs, holds, cut, orphans)
+  // This isn't a `proved require`, as the indexes have to be safe whatever the condition is.
+  require process < cut.size
+  proved require is_upper_bound(@logs, holds, cut, orphans)
   proved require every other: Cut {
     if is_answer(@logs, holds, other) { other[process] <= most }
   }

@@ -5,7 +5,11 @@ part of cuts
 // Where the other end of an entry's message is. A send that nobody has received is unlinked.
 type Link = unlinked | sent_to(Event) | received_from(Event)
 
-fn History.link(self, event: Event) -> Link { @links[event.process][event.index] }
+fn History.link(self, event: Event) -> Link {
+  proved require has_event(@logs, event)
+
+  @links[event.process][event.index]
+}
 
 fn History.message_of(self, send: Event) -> Message {
   proved require has_event(@logs, send) and @logs[send.process][send.index] is :send(_)

@@ -1,0 +1,17 @@
+#!/bin/sh
+# Adds the package to a new project, as a user would, and runs the README's example there.
+set -eu
+
+package=$PWD
+project=$(mktemp -d)
+trap 'rm -rf "$project"' EXIT
+cd "$project"
+stet new . tool empty > /dev/null
+
+# The user isn't warned of anything that the README says can't happen.
+stet add "$package" local/cuts > added.txt 2>&1 || { cat added.txt; exit 1; }
+if grep -i -E 'unproved|panic|terminate' added.txt; then exit 1; fi
+
+sed -n '/^```stet$/,/^```$/p' "$package/README.md" | grep -v '^```' > src/main.stet
+stet run > printed.txt
+printf '%s\n' '[2, 1]' 'ask' '[1, 3]' '[4, 5]' | diff - printed.txt
