@@ -18,6 +18,7 @@
 - Ids are compared byte for byte, across all the logs.
 - Logs have to be whole from their start. If a send was trimmed away and its receive wasn't, they're refused.
 - If logs have several problems, one is shown. A loop is looked for last, and the one that's shown may not be the shortest.
+- A cut of the wrong size is refused for that. Otherwise the first log that it overruns is named.
 - Messages in flight are in the order of their sends, and useless checkpoints in their own order, both log by log.
 - The messages in flight can be listed for a cut that isn't consistent. One that's received inside it but sent after it isn't among them.
 - With no processes, the only cut is the empty one, which is consistent and meets every condition.

@@ -5,6 +5,7 @@ part of cuts
 // Whether everything that's received inside the cut is sent inside it too.
 pub fn History.is_consistent(self, cut: [Size]) -> Bool fails BadCut {
   claim fails == not fits(@logs, cut)
+  claim if fails fault { has_fault(@logs, cut, fault) }
   claim if succeeds { result == is_consistent_cut(@logs, cut) }
   claim never panics
   claim terminates
@@ -26,6 +27,7 @@ pub fn History.is_consistent(self, cut: [Size]) -> Bool fails BadCut {
 // order of their sends, log by log. The cut needn't be consistent.
 pub fn History.in_flight(self, cut: [Size]) -> List<Message> fails BadCut {
   claim fails == not fits(@logs, cut)
+  claim if fails fault { has_fault(@logs, cut, fault) }
   claim if succeeds {
     are_in_order(result)
       and every message: Message { result.has(message) == is_in_flight(@logs, cut, message) }
@@ -54,6 +56,7 @@ pub fn History.in_flight(self, cut: [Size]) -> List<Message> fails BadCut {
 
 fn History.check_fit(self, cut: [Size]) fails BadCut {
   claim fails == not fits(@logs, cut)
+  claim if fails fault { has_fault(@logs, cut, fault) }
 
   if cut.size != @logs.size { fail :wrong_size(cut.size, @logs.size) }
   for process, log in @logs {

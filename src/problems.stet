@@ -61,3 +61,13 @@ pub spec fn has_problem(logs: [List<Entry>], problem: Problem) -> Bool {
     :causal_loop(messages) => is_loop(logs, messages)
   }
 }
+
+// Whether the cut really has this fault, with the numbers that it gives.
+pub spec fn has_fault(logs: [List<Entry>], cut: [Size], fault: BadCut) -> Bool {
+  match fault {
+    :wrong_size(positions, log_count) =>
+      positions == cut.size and log_count == logs.size and positions != log_count
+    :past_the_end(process) =>
+      cut.size == logs.size and process < logs.size and cut[process] > logs[process].size
+  }
+}

@@ -30,6 +30,14 @@ test "a cut needs a position in every log" {
   expect "{BadCut.past_the_end(1)}" == "the cut is past the end of log 1"
 }
 
+test "a cut with several faults is refused for its size, or else for the first log it overruns" {
+  history = History.new(parse("!a | ?a . | #"))
+  expect history.is_consistent([9, 9]) fails :wrong_size(2, 3)
+  expect history.in_flight([1, 3, 2]) fails :past_the_end(1)
+  expect history.in_flight([]) fails :wrong_size(0, 3)
+  expect History.new([]).is_consistent([0]) fails :wrong_size(1, 0)
+}
+
 test "every cut of a small run gets the model's answers" {
   logs = small_run(each(0..100))
   history = History.new(logs)
