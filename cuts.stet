@@ -48,10 +48,19 @@ fn Event.is_in(self, cut: [Size]) -> Bool {
   @index < cut[@process]
 }
 
+// The searches only call a condition through this, so that their claims can say what they ask it.
+fn ask(holds: pure fn(Size, Size) -> Bool, process: Size, position: Size) -> Bool {
+  holds(process, position)
+}
+
 // The claims are written in terms of these definitions, which are never compiled.
 
 pub spec fn has_event(logs: [List<Entry>], event: Event) -> Bool {
   event.process < logs.size and event.index < logs[event.process].size
+}
+
+pub spec fn has_position(logs: [List<Entry>], process: Size, position: Size) -> Bool {
+  process < logs.size and position <= logs[process].size
 }
 
 pub spec fn sends(logs: [List<Entry>], event: Event, id: Text) -> Bool {

@@ -1,5 +1,5 @@
 // This file is only here for its proofs. The package's users can't import it.
-import ./cuts { Cut, History }
+import ./cuts { Cut, History, has_position }
 
 // A function that takes a condition is proved for the conditions that the package passes to it.
 // Any condition can be written as the set of positions where it holds, so this covers them all.
@@ -7,13 +7,20 @@ import ./cuts { Cut, History }
 pub fn earliest_in(history: History, positions: Set<(Size, Size)>) -> Cut? {
   claim never panics
   claim terminates
+  claim before is_listed(_, process, position) { has_position(history.logs, process, position) }
 
-  history.earliest_cut((process, position) => positions.has((process, position)))
+  history.earliest_cut((process, position) => is_listed(positions, process, position))
 }
 
 pub fn latest_in(history: History, positions: Set<(Size, Size)>) -> Cut? {
   claim never panics
   claim terminates
+  claim before is_listed(_, process, position) { has_position(history.logs, process, position) }
 
-  history.latest_cut((process, position) => positions.has((process, position)))
+  history.latest_cut((process, position) => is_listed(positions, process, position))
+}
+
+// Claims about this see every call of the condition, even one that a search made without `ask`.
+fn is_listed(positions: Set<(Size, Size)>, process: Size, position: Size) -> Bool {
+  positions.has((process, position))
 }

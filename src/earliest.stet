@@ -6,11 +6,16 @@ part of cuts
 // no later in any log than another such cut. Returns none if there's no such cut.
 //
 // The condition is about the state after the first `position` entries of that process's log. It may
-// become true and then false again. It's asked at most once about each position.
+// become true and then false again. It's only asked about positions that exist, from 0 to
+// the size of the log, and at most once about each.
 pub fn History.earliest_cut(self, holds: pure fn(Size, Size) -> Bool) -> Cut? {
   claim if result is some(cut) { is_answer(@logs, holds, cut) }
   claim every other: Cut {
     if is_answer(@logs, holds, other) { result is some(cut) and is_within(cut, other) }
+  }
+
+  claim before ask(_, process, position) {
+    has_position(@logs, process, position) and ask(_, process, position) never called
   }
 
   // A position only moves forward, and only when every answer has to be further on. `needed` has
@@ -18,6 +23,9 @@ pub fn History.earliest_cut(self, holds: pure fn(Size, Size) -> Bool) -> Cut? {
   var cut: Cut = List.filled(@logs.size, Size(0)), needed = List<Event>()
   for process in 0..@logs.size {
     invariant every done in 0..process { holds(done, cut[done]) }
+    invariant every ask(_, asked, position) returned _ {
+      asked < process and position <= cut[asked]
+    }
 
     if not @advance(edit cut, edit needed, process, 0, holds) { return none }
   }
@@ -25,6 +33,10 @@ pub fn History.earliest_cut(self, holds: pure fn(Size, Size) -> Bool) -> Cut? {
   while needed.last() is some(send) {
     // Once nothing is needed, this makes the cut both consistent and the earliest.
     invariant is_lower_bound(@logs, holds, cut, needed)
+    invariant every ask(_, asked, position) returned _ {
+      asked < cut.size and position <= cut[asked]
+    }
+
     decreases (entries_after(@logs, cut), needed.size)
 
     if send.is_in(cut) {
@@ -63,8 +75,12 @@ fn History.advance(
     every other: Cut { not is_answer(@logs, holds, other) }
   }
 
-  while cut[process] < least or not holds(process, cut[process]) {
+  while cut[process] < least or not ask(holds, process, cut[process]) {
     invariant is_lower_bound(@logs, holds, cut, needed)
+    invariant every ask(_, asked, position) returned _ {
+      asked == process and least <= position < cut[process]
+    }
+
     decreases @logs[process].size - cut[process]
 
     if cut[process] == @logs[process].size { return false }

@@ -40,18 +40,29 @@ pub fn History.latest_cut(self, holds: pure fn(Size, Size) -> Bool) -> Cut? {
     if is_answer(@logs, holds, other) { result is some(cut) and is_within(other, cut) }
   }
 
+  claim before ask(_, process, position) {
+    has_position(@logs, process, position) and ask(_, process, position) never called
+  }
+
   // A position only moves back, and only when every answer has to be further back. `orphans` has
   // the receives of the sends that were undone on the way.
   var cut: Cut = @logs.map(log => log.size), orphans = List<Event>()
   for process, log in @logs {
     invariant is_upper_bound(@logs, holds, cut, orphans)
     invariant every done in 0..process { holds(done, cut[done]) }
+    invariant every ask(_, asked, position) returned _ {
+      asked < process and position >= cut[asked]
+    }
 
     if not @retreat(edit cut, edit orphans, process, log.size, holds) { return none }
   }
 
   while orphans.last() is some(receive) {
     invariant is_upper_bound(@logs, holds, cut, orphans)
+    invariant every ask(_, asked, position) returned _ {
+      asked < cut.size and position >= cut[asked]
+    }
+
     decreases (cut.sum(), orphans.size)
 
     if not receive.is_in(cut) {
@@ -90,9 +101,13 @@ fn History.retreat(
     every other: Cut { not is_answer(@logs, holds, other) }
   }
 
-  while cut[process] > most or not holds(process, cut[process]) {
+  while cut[process] > most or not ask(holds, process, cut[process]) {
     invariant is_upper_bound(@logs, holds, cut, orphans)
     invariant cut == (old cut).with_item_at(process, cut[process])
+    invariant every ask(_, asked, position) returned _ {
+      asked == process and cut[process] < position <= most
+    }
+
     decreases cut[process]
 
     if cut[process] == 0 { return false }

@@ -15,3 +15,18 @@ if grep -i -E 'unproved|panic|terminate' added.txt; then exit 1; fi
 sed -n '/^```stet$/,/^```$/p' "$package/README.md" | grep -v '^```' > src/main.stet
 stet run > printed.txt
 printf '%s\n' '[2, 1]' 'ask' '[1, 3]' '[4, 5]' | diff - printed.txt
+
+# A condition may look its answer up in a list. The package's `must` lines ask no proof of that.
+cat > src/main.stet <<'END'
+import local/cuts { History }
+
+fn main() {
+  history = History.new([[:send("a")], [:receive("a")]])
+  answers: List<List<Bool>> = [[true, true], [false, true]]
+  Console.print("{history.earliest_cut((process, position) => answers[process][position]) else []}")
+  Console.print("{history.latest_cut((process, position) => answers[process][position]) else []}")
+}
+END
+stet prove
+stet run > printed.txt
+printf '%s\n' '[1, 1]' '[1, 1]' | diff - printed.txt
