@@ -8,7 +8,7 @@ must not panic
 must terminate
 
 part src/crossing, src/earliest, src/latest, src/links, src/loops, src/problems
-part src/useless, src/useless_proof
+part src/useless, src/causes_proof, src/useless_proof
 
 // One line of a process's log. A send and a receive with the same id are the two ends of a message.
 pub type Entry = local | checkpoint | send(Text) | receive(Text)
@@ -78,6 +78,17 @@ pub spec fn is_message(logs: [List<Entry>], send: Event, receive: Event) -> Bool
     and receives(logs, receive, id)
 }
 
+// The cause is earlier in the same log, or sends what the effect receives.
+pub spec fn is_direct_cause(logs: [List<Entry>], cause: Event, effect: Event) -> Bool {
+  is_message(logs, cause, effect)
+    or (has_event(logs, effect) and cause.process == effect.process and cause.index < effect.index)
+}
+
+// Each event is a direct cause of the next.
+pub spec fn is_causal_chain(logs: [List<Entry>], chain: [Event]) -> Bool {
+  chain.size > 0 and every at in 1..chain.size { is_direct_cause(logs, chain[at - 1], chain[at]) }
+}
+
 // No id is sent twice or received twice, and each one that's received is sent.
 pub spec fn are_matched(logs: [List<Entry>]) -> Bool {
   every id: Text, event: Event {
@@ -129,6 +140,15 @@ pub spec fn includes(cut: [Size], event: Event) -> Bool {
 pub spec fn is_consistent_cut(logs: [List<Entry>], cut: [Size]) -> Bool {
   fits(logs, cut) and every send: Event, receive: Event {
     if is_message(logs, send, receive) and includes(cut, receive) { includes(cut, send) }
+  }
+}
+
+// However far back a chain of causes is followed from an event in the cut, it stays in the cut.
+pub spec fn has_all_causes(logs: [List<Entry>], cut: [Size]) -> Bool {
+  every chain: List<Event> {
+    if is_causal_chain(logs, chain) and includes(cut, chain[chain.size - 1]) {
+      includes(cut, chain[0])
+    }
   }
 }
 

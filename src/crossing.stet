@@ -7,6 +7,10 @@ pub fn History.is_consistent(self, cut: [Size]) -> Bool fails BadCut {
   claim fails == not fits(@logs, cut)
   claim if fails fault { has_fault(@logs, cut, fault) }
   claim if succeeds { result == is_consistent_cut(@logs, cut) }
+  claim if succeeds { result == has_all_causes(@logs, cut) } by {
+    consistent_means_all_causes(@logs, cut)
+  }
+
   claim never panics
   claim terminates
 

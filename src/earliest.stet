@@ -10,6 +10,10 @@ part of cuts
 // the size of the log, and at most once about each.
 pub fn History.earliest_cut(self, holds: pure fn(Size, Size) -> Bool) -> Cut? {
   claim if result is some(cut) { is_answer(@logs, holds, cut) }
+  claim if result is some(cut) { has_all_causes(@logs, cut) } by {
+    if result is some(found) { consistent_means_all_causes(@logs, found) }
+  }
+
   claim every other: Cut {
     if is_answer(@logs, holds, other) { result is some(cut) and is_within(cut, other) }
   }

@@ -6,7 +6,7 @@ part of cuts
 // Returns the latest consistent set of checkpoints. Each position is just after a checkpoint, or is
 // 0 if that process has to start over.
 pub fn History.rollback_line(self) -> Cut {
-  claim is_recovery(@logs, result)
+  claim is_recovery(@logs, result) and has_all_causes(@logs, result)
   claim every other: Cut {
     if is_recovery(@logs, other) { is_within(other, result) }
   }
@@ -36,6 +36,10 @@ pub fn History.can_restore(self, process: Size, position: Size) -> Bool {
 // The condition is like that of earliest_cut.
 pub fn History.latest_cut(self, holds: pure fn(Size, Size) -> Bool) -> Cut? {
   claim if result is some(cut) { is_answer(@logs, holds, cut) }
+  claim if result is some(cut) { has_all_causes(@logs, cut) } by {
+    if result is some(found) { consistent_means_all_causes(@logs, found) }
+  }
+
   claim every other: Cut {
     if is_answer(@logs, holds, other) { result is some(cut) and is_within(other, cut) }
   }

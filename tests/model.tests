@@ -47,6 +47,32 @@ pub fn has_loop(logs: [List<Entry>]) -> Bool {
   false
 }
 
+// The events that lead straight to this one: the entry before it, and the send of what it receives.
+fn direct_causes(logs: [List<Entry>], effect: Event) -> List<Event> {
+  events(logs).filter(cause => {
+    if cause.process == effect.process and cause.index + 1 == effect.index { return true }
+    logs[effect.process][effect.index] is :receive(id)
+      and logs[cause.process][cause.index] == :send(id)
+  })
+}
+
+// Follows every chain of causes back from an event.
+pub fn causes(logs: [List<Entry>], effect: Event) -> Set<Event> {
+  var found = Set<Event>(), to_follow: List<Event> = [effect]
+  while to_follow.pop() is some(event) {
+    for cause in direct_causes(logs, event) {
+      if not found.has(cause) { to_follow.push(cause) }
+      found.add(cause)
+    }
+  }
+
+  found
+}
+
+pub fn events_inside(logs: [List<Entry>], cut: Cut) -> Set<Event> {
+  Set.of(events(logs).filter(event => event.index < cut[event.process]))
+}
+
 pub fn all_cuts(logs: [List<Entry>]) -> List<Cut> {
   var found: List<Cut> = [[]]
   for log in logs {
