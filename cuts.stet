@@ -28,6 +28,7 @@ pub type History { pub readonly logs: List<List<Entry>>, links: List<List<Link>>
 
 // Accepts the logs if they could have happened. A message needn't have been received yet.
 pub fn History.new(take logs: List<List<Entry>>) -> History fails Problem {
+  claim succeeds == could_have_happened(old logs)
   claim if succeeds {
     result.logs == old logs and are_matched(old logs) and has_no_loop(old logs)
   }
@@ -35,6 +36,8 @@ pub fn History.new(take logs: List<List<Entry>>) -> History fails Problem {
   claim if fails problem { has_problem(old logs, problem) }
   claim never panics
   claim terminates
+
+  proof timeline_means_no_loop(logs)
 
   links = link_messages(logs)
   history = History { logs, links }
@@ -125,6 +128,27 @@ pub spec fn leads_to(earlier: Message, later: Message) -> Bool {
 
 pub spec fn has_no_loop(logs: [List<Entry>]) -> Bool {
   every messages: List<Message> { not is_loop(logs, messages) }
+}
+
+// One way that the events of all the logs might have followed each other.
+pub spec data Timeline { events: List<Event> }
+
+// The timeline has each event once, and none before one of its causes.
+pub spec fn is_timeline_of(logs: [List<Entry>], timeline: Timeline) -> Bool {
+  (every event: Event { timeline.events.has(event) == has_event(logs, event) })
+    and has_causes_first(logs, timeline.events)
+}
+
+pub spec fn has_causes_first(logs: [List<Entry>], events: [Event]) -> Bool {
+  every later, event in events {
+    every earlier in 0..later {
+      event != events[earlier] and not is_direct_cause(logs, event, events[earlier])
+    }
+  }
+}
+
+pub spec fn could_have_happened(logs: [List<Entry>]) -> Bool {
+  are_matched(logs) and any timeline: Timeline { is_timeline_of(logs, timeline) }
 }
 
 // The cut has a position in every log.

@@ -29,3 +29,45 @@ proof fn chain_starts_inside(logs: [List<Entry>], cut: [Size], chain: [Event], a
 
   if at > 0 { chain_starts_inside(logs, cut, chain, at - 1) }
 }
+
+proof fn timeline_means_no_loop(logs: [List<Entry>]) {
+  claim every timeline: Timeline, messages: List<Message> {
+    if is_timeline_of(logs, timeline) { not is_loop(logs, messages) }
+  } by {
+    if is_loop(logs, messages) {
+      sends_get_later(logs, timeline, messages, messages.size - 1)
+      is_sent_first(logs, timeline, messages[messages.size - 1], messages[0])
+    }
+  }
+}
+
+proof fn sends_get_later(logs: [List<Entry>], timeline: Timeline, messages: [Message], at: Int) {
+  require is_timeline_of(logs, timeline) and is_loop(logs, messages) and 0 <= at < messages.size
+  claim time_of(timeline, messages[0].send) <= time_of(timeline, messages[at].send)
+  decreases at
+
+  if at > 0 {
+    sends_get_later(logs, timeline, messages, at - 1)
+    is_sent_first(logs, timeline, messages[at - 1], messages[at])
+  }
+}
+
+proof fn is_sent_first(logs: [List<Entry>], timeline: Timeline, earlier: Message, later: Message) {
+  require is_timeline_of(logs, timeline) and leads_to(earlier, later)
+  require has_message(logs, earlier) and has_message(logs, later)
+  claim time_of(timeline, earlier.send) < time_of(timeline, later.send)
+
+  if earlier.receive is some(receive) {
+    cause_is_first(logs, timeline, earlier.send, receive)
+    cause_is_first(logs, timeline, receive, later.send)
+  }
+}
+
+proof fn cause_is_first(logs: [List<Entry>], timeline: Timeline, cause: Event, effect: Event) {
+  require is_timeline_of(logs, timeline) and is_direct_cause(logs, cause, effect)
+  claim time_of(timeline, cause) < time_of(timeline, effect)
+}
+
+spec fn time_of(timeline: Timeline, event: Event) -> Int {
+  timeline.events.find_where(each => each == event) else -1
+}

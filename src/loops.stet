@@ -8,17 +8,23 @@ data Wait { send: Event, receive: Event }
 // Replays each log in turn. When a receive has to wait, the replay switches to the sender's log, so
 // the waits form a chain. There's a loop if the chain comes back to a process that's in it.
 fn History.find_loop(self) -> List<Message>? {
-  claim if result is some(messages) { is_loop(@logs, messages) } else { has_no_loop(@logs) }
+  claim if result is some(messages) {
+    is_loop(@logs, messages)
+  } else {
+    any timeline: Timeline { is_timeline_of(@logs, timeline) }
+  }
+
   claim terminates
 
   var replayed = List.filled(@logs.size, Size(0)), chain = List<Wait>()
   var place_in_chain: List<Size?> = List.filled(@logs.size, none)
+  spec var order: [Event] = []
   for first in 0..@logs.size {
-    invariant fits(@logs, replayed) and is_clear_of_loops(@logs, replayed)
+    invariant is_replay(@logs, replayed, order)
     invariant chain.is_empty() and is_chain(@logs, replayed, chain, place_in_chain)
 
     while replayed[first] < @logs[first].size {
-      invariant fits(@logs, replayed) and is_clear_of_loops(@logs, replayed)
+      invariant is_replay(@logs, replayed, order)
       invariant every process in 0..first { replayed[process] == @logs[process].size }
       invariant is_chain(@logs, replayed, chain, place_in_chain)
       invariant chain.is_empty() or chain[0].receive.process == first
@@ -35,12 +41,15 @@ fn History.find_loop(self) -> List<Message>? {
       }
 
       replayed[process] += 1
+      spec order = order + [next]
       if chain.last() is some(wait) and wait.send == next {
         place_in_chain[wait.receive.process] = none
         _ = chain.pop()
       }
     }
   }
+
+  prove is_timeline_of(@logs, Timeline { events: order })
 
   none
 }
@@ -66,15 +75,11 @@ fn History.loop_of(self, waits: [Wait]) -> List<Message> {
   messages
 }
 
-// No message of any loop has been received inside the cut.
-spec fn is_clear_of_loops(logs: [List<Entry>], cut: [Size]) -> Bool {
-  every messages: List<Message> {
-    if is_loop(logs, messages) {
-      every message in messages {
-        message.receive is some(receive) and not includes(cut, receive)
-      }
-    }
-  }
+// The order is a timeline of the events inside the cut.
+spec fn is_replay(logs: [List<Entry>], cut: [Size], order: [Event]) -> Bool {
+  is_consistent_cut(logs, cut)
+    and (every event: Event { order.has(event) == includes(cut, event) })
+    and has_causes_first(logs, order)
 }
 
 spec fn is_ring(logs: [List<Entry>], waits: [Wait]) -> Bool {

@@ -46,7 +46,7 @@ test "shuffled logs are refused exactly when they have a loop, and the loop is r
     var logs = random_run(seed, 1 + seed % 6, seed % 31)
     for edit log in logs { rng.shuffle(edit log) }
     _ = History.new(logs) catch :causal_loop(shown) {
-      expect not shown.is_empty()
+      expect not shown.is_empty() and not model.can_be_ordered(logs)
       for place, message in shown {
         expect model.messages(logs).has(message)
         expect model.leads_to(message, shown[(place + 1) % shown.size])
@@ -56,8 +56,30 @@ test "shuffled logs are refused exactly when they have a loop, and the loop is r
       continue
     }
 
-    expect not model.has_loop(logs)
+    expect not model.has_loop(logs) and model.can_be_ordered(logs)
   }
 
   expect 200 < refused < 800  // Both answers came up often.
+}
+
+test "of all logs with a few entries, just those that can be put in one order are accepted" {
+  // A bar starts the next log, and with only two ids, many are repeated or never sent.
+  words: List<Text> = ["!a ", "?a ", "!b ", "?b ", "|"]
+  var texts: List<Text> = [""], accepted = 0
+  for _ in 0..6 {
+    texts = texts.flat_map(text => words.map(word => text + word))
+  }
+
+  for text in texts {
+    logs = parse(text)
+    _ = History.new(logs) catch _ {
+      expect not model.can_be_ordered(logs)
+      continue
+    }
+
+    expect model.can_be_ordered(logs)
+    accepted += 1
+  }
+
+  expect accepted > 100
 }

@@ -47,6 +47,26 @@ pub fn has_loop(logs: [List<Entry>]) -> Bool {
   false
 }
 
+// Whether the entries can all be run one at a time, each log in order, each receive after its send,
+// and no send or receive twice. If any order works, so does running whichever entry is ready.
+pub fn can_be_ordered(logs: [List<Entry>]) -> Bool {
+  var waiting = copy logs, done = List<Entry>()
+  while waiting.find_where(log => is_ready(log, done)) is some(process) {
+    done.push(waiting[process].remove(0))
+  }
+
+  waiting.all(log => log.is_empty())
+}
+
+fn is_ready(log: [Entry], done: [Entry]) -> Bool {
+  next = log.first() else return false
+  match next {
+    :receive(id) => done.has(:send(id)) and not done.has(next)
+    :send(_) => not done.has(next)
+    :local | :checkpoint => true
+  }
+}
+
 // The events that lead straight to this one: the entry before it, and the send of what it receives.
 fn direct_causes(logs: [List<Entry>], effect: Event) -> List<Event> {
   events(logs).filter(cause => {
