@@ -1,5 +1,8 @@
 // This file is only here for its proofs. The package's users can't import it.
-import ./cuts { Cut, History, has_position }
+import ./cuts {
+  Cut, Entry, Event, History, has_event, has_position, is_message, is_possible_recovery,
+  is_recovery, is_restorable, is_useless,
+}
 
 // A function that takes a condition is proved for the conditions that the package passes to it.
 // Any condition can be written as the set of positions where it holds, so this covers them all.
@@ -23,4 +26,75 @@ pub fn latest_in(history: History, positions: Set<(Size, Size)>) -> Cut? {
 // Claims about this see every call of the condition, even one that a search made without `ask`.
 fn is_listed(positions: Set<(Size, Size)>, process: Size, position: Size) -> Bool {
   positions.has((process, position))
+}
+
+// The processes have logged more, and others may have joined them.
+pub spec fn has_grown(logs: [List<Entry>], later: [List<Entry>]) -> Bool {
+  logs.size <= later.size and every process, log in logs { log.is_prefix_of(later[process]) }
+}
+
+pub proof fn useless_checkpoints_stay_useless(now: History, later: History) {
+  require has_grown(now.logs, later.logs)
+  claim every event in now.useless_checkpoints() { later.useless_checkpoints().has(event) }
+
+  useless_after_growth(now.logs, later.logs)
+}
+
+// One that isn't listed is in a consistent set as soon as every process takes another checkpoint.
+pub proof fn other_checkpoints_can_be_used(now: History, later: [List<Entry>], event: Event) {
+  require has_event(now.logs, event) and now.logs[event.process][event.index] is :checkpoint
+  require not now.useless_checkpoints().has(event)
+  require has_checkpointed(now.logs, later)
+  claim any cut: Cut {
+    is_recovery(later, cut) and cut[event.process] == event.index + 1
+  }
+
+  prove every cut: Cut {
+    if is_possible_recovery(now.logs, cut) and cut[event.process] == event.index + 1 {
+      any other: Cut {
+        is_recovery(later, other) and other[event.process] == event.index + 1
+      }
+    }
+  } by {
+    spec moved = range_list(0, cut.size).map(process => {
+      if is_restorable(now.logs[process], cut[process]) {
+        cut[process]
+      } else {
+        later[process].size
+      }
+    })
+
+    prove every send: Event, receive: Event {
+      if is_message(later, send, receive) { is_message(now.logs, send, receive) }
+    }
+
+    prove is_recovery(later, moved)
+  }
+}
+
+pub spec fn has_checkpointed(logs: [List<Entry>], later: [List<Entry>]) -> Bool {
+  later.size == logs.size
+    and every process, log in logs { later[process] == log + [Entry.checkpoint] }
+}
+
+// A later recovery that's cut back to the ends of the earlier logs was a possible one then.
+proof fn useless_after_growth(logs: [List<Entry>], later: [List<Entry>]) {
+  require has_grown(logs, later)
+  claim every event: Event {
+    if is_useless(logs, event) { is_useless(later, event) }
+  }
+
+  prove every send: Event, receive: Event {
+    if is_message(logs, send, receive) { is_message(later, send, receive) }
+  }
+
+  prove every cut: Cut, event: Event {
+    if is_possible_recovery(later, cut) and is_useless(logs, event) {
+      cut[event.process] != event.index + 1
+    }
+  } by {
+    spec earlier =
+      range_list(0, logs.size).map(process => Size(min(cut[process], logs[process].size)))
+    prove is_possible_recovery(logs, earlier)
+  }
 }
