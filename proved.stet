@@ -1,7 +1,7 @@
 // This file is only here for its proofs. The package's users can't import it.
 import ./cuts {
-  Cut, Entry, Event, History, has_event, has_position, is_message, is_possible_recovery,
-  is_recovery, is_restorable, is_useless,
+  Cut, Entry, Event, History, could_have_happened, has_event, has_position, is_message,
+  is_possible_recovery, is_recovery, is_restorable, is_useless, receives, sends,
 }
 
 // A function that takes a condition is proved for the conditions that the package passes to it.
@@ -96,5 +96,67 @@ proof fn useless_after_growth(logs: [List<Entry>], later: [List<Entry>]) {
     spec earlier =
       range_list(0, logs.size).map(process => Size(min(cut[process], logs[process].size)))
     prove is_possible_recovery(logs, earlier)
+  }
+}
+
+// The logs are the same, except that any of these checkpoints may have become a local event.
+pub spec fn has_deleted(logs: [List<Entry>], checkpoints: [Event], kept: [List<Entry>]) -> Bool {
+  kept.size == logs.size and every process, log in logs {
+    kept[process].size == log.size and every index, entry in log {
+      kept[process][index] == entry
+        or (kept[process][index] is :local and checkpoints.has(Event { process, index }))
+    }
+  }
+}
+
+// Checkpoints that are useless now are deleted. However the run goes on, even if it doesn't, the
+// rollback line is where it would have been. No other checkpoint becomes useless or stops being so.
+pub proof fn deleting_costs_nothing(now: History, later: History, kept: History) {
+  require has_grown(now.logs, later.logs)
+  require has_deleted(later.logs, now.useless_checkpoints(), kept.logs)
+  claim kept.rollback_line() == later.rollback_line()
+  claim every event: Event {
+    kept.useless_checkpoints().has(event)
+      == (later.useless_checkpoints().has(event)
+        and kept.logs[event.process][event.index] is :checkpoint)
+  }
+
+  useless_after_growth(now.logs, later.logs)
+  same_recoveries(later.logs, now.useless_checkpoints(), kept.logs)
+}
+
+// So there always is such a `kept` to ask.
+pub proof fn logs_are_accepted_after_deleting(
+  now: History,
+  later: [List<Entry>],
+  kept: [List<Entry>],
+) {
+  require has_grown(now.logs, later) and could_have_happened(later)
+  require has_deleted(later, now.useless_checkpoints(), kept)
+  claim could_have_happened(kept)
+
+  useless_after_growth(now.logs, later)
+  same_messages(later, now.useless_checkpoints(), kept)
+}
+
+proof fn same_recoveries(logs: [List<Entry>], deleted: [Event], kept: [List<Entry>]) {
+  require has_deleted(logs, deleted, kept) and every event in deleted { is_useless(logs, event) }
+  claim every cut: Cut { is_recovery(kept, cut) == is_recovery(logs, cut) }
+  claim every cut: Cut {
+    is_possible_recovery(kept, cut) == is_possible_recovery(logs, cut)
+  }
+
+  same_messages(logs, deleted, kept)
+}
+
+proof fn same_messages(logs: [List<Entry>], deleted: [Event], kept: [List<Entry>]) {
+  require has_deleted(logs, deleted, kept) and every event in deleted { is_useless(logs, event) }
+  claim every event: Event, id: Text {
+    sends(kept, event, id) == sends(logs, event, id)
+      and receives(kept, event, id) == receives(logs, event, id)
+  }
+
+  claim every send: Event, receive: Event {
+    is_message(kept, send, receive) == is_message(logs, send, receive)
   }
 }

@@ -1,4 +1,4 @@
-import cuts { Event, History }
+import cuts { Cut, Entry, Event, History }
 import ./model
 import ./samples { at, parse, random_run, small_run }
 
@@ -70,4 +70,56 @@ test "a useless checkpoint is in no rollback line and stays useless, however the
     expect known.all(event => now.has(event) and line[event.process] != event.index + 1)
     known = now
   }
+}
+
+test "deleting useless checkpoints as a run goes on never changes its rollback line" {
+  var deleted_in_all = 0
+  for seed in 0..30 {
+    var deleted = List<Event>()
+    for steps in 0..100 {
+      logs = random_run(seed, 2 + seed % 4, steps)
+      var kept = copy logs
+      for event in deleted { kept[event.process][event.index] = :local }
+
+      // The next ones to delete are found in logs that have already lost the earlier ones.
+      history = History.new(kept)
+      expect history.rollback_line() == History.new(logs).rollback_line()
+      deleted.append(history.useless_checkpoints())
+    }
+
+    deleted_in_all += deleted.size
+  }
+
+  expect deleted_in_all > 30
+}
+
+fn without(logs: [List<Entry>], deleted: [Event]) -> List<List<Entry>> {
+  var kept = List.filled(logs.size, List<Entry>())
+  for event in model.events(logs) {
+    if not deleted.has(event) { kept[event.process].push(logs[event.process][event.index]) }
+  }
+
+  kept
+}
+
+fn shifted(cut: Cut, deleted: [Event]) -> Cut {
+  List.filled_by(cut.size, process => {
+    cut[process] - deleted.count(event => event.process == process and event.index < cut[process])
+  })
+}
+
+test "taking useless checkpoints out of the logs only shifts a later rollback line" {
+  var deleted_in_all = 0
+  for seed in 0..200 {
+    deleted = History.new(random_run(seed, 2 + seed % 4, 60)).useless_checkpoints()
+    for steps in 60..=100 by 10 {
+      logs = random_run(seed, 2 + seed % 4, steps)
+      expect History.new(without(logs, deleted)).rollback_line()
+        == shifted(History.new(logs).rollback_line(), deleted)
+    }
+
+    deleted_in_all += deleted.size
+  }
+
+  expect deleted_in_all > 100
 }
