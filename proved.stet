@@ -1,7 +1,7 @@
 // This file is only here for its proofs. The package's users can't import it.
 import ./cuts {
   Cut, Entry, Event, History, could_have_happened, has_event, has_position, is_message,
-  is_possible_recovery, is_recovery, is_restorable, is_useless, receives, sends,
+  is_possible_recovery, is_recovery, is_restorable, is_useless,
 }
 
 // A function that takes a condition is proved for the conditions that the package passes to it.
@@ -63,10 +63,6 @@ pub proof fn other_checkpoints_can_be_used(now: History, later: [List<Entry>], e
         later[process].size
       }
     })
-
-    prove every send: Event, receive: Event {
-      if is_message(later, send, receive) { is_message(now.logs, send, receive) }
-    }
 
     prove is_recovery(later, moved)
   }
@@ -134,9 +130,6 @@ pub proof fn logs_are_accepted_after_deleting(
   require has_grown(now.logs, later) and could_have_happened(later)
   require has_deleted(later, now.useless_checkpoints(), kept)
   claim could_have_happened(kept)
-
-  useless_after_growth(now.logs, later)
-  same_messages(later, now.useless_checkpoints(), kept)
 }
 
 proof fn same_recoveries(logs: [List<Entry>], deleted: [Event], kept: [List<Entry>]) {
@@ -144,19 +137,5 @@ proof fn same_recoveries(logs: [List<Entry>], deleted: [Event], kept: [List<Entr
   claim every cut: Cut { is_recovery(kept, cut) == is_recovery(logs, cut) }
   claim every cut: Cut {
     is_possible_recovery(kept, cut) == is_possible_recovery(logs, cut)
-  }
-
-  same_messages(logs, deleted, kept)
-}
-
-proof fn same_messages(logs: [List<Entry>], deleted: [Event], kept: [List<Entry>]) {
-  require has_deleted(logs, deleted, kept) and every event in deleted { is_useless(logs, event) }
-  claim every event: Event, id: Text {
-    sends(kept, event, id) == sends(logs, event, id)
-      and receives(kept, event, id) == receives(logs, event, id)
-  }
-
-  claim every send: Event, receive: Event {
-    is_message(kept, send, receive) == is_message(logs, send, receive)
   }
 }

@@ -11,8 +11,6 @@ proof fn consistent_means_all_causes(logs: [List<Entry>], cut: [Size]) {
       if is_causal_chain(logs, chain) and includes(cut, chain[chain.size - 1]) {
         includes(cut, chain[0])
       }
-    } by {
-      chain_starts_inside(logs, cut, chain, chain.size - 1)
     }
   } else {
     prove every send: Event, receive: Event {
@@ -21,19 +19,11 @@ proof fn consistent_means_all_causes(logs: [List<Entry>], cut: [Size]) {
   }
 }
 
-proof fn chain_starts_inside(logs: [List<Entry>], cut: [Size], chain: [Event], at: Int) {
-  require is_consistent_cut(logs, cut) and is_causal_chain(logs, chain)
-  require 0 <= at < chain.size and includes(cut, chain[at])
-  claim includes(cut, chain[0])
-  decreases at
-
-  if at > 0 { chain_starts_inside(logs, cut, chain, at - 1) }
-}
-
 proof fn timeline_means_no_loop(logs: [List<Entry>]) {
   claim every timeline: Timeline, messages: List<Message> {
     if is_timeline_of(logs, timeline) { not is_loop(logs, messages) }
   } by {
+    // The last message is sent no earlier than the first, and yet it's sent before it.
     if is_loop(logs, messages) {
       sends_get_later(logs, timeline, messages, messages.size - 1)
       is_sent_first(logs, timeline, messages[messages.size - 1], messages[0])
@@ -56,16 +46,6 @@ proof fn is_sent_first(logs: [List<Entry>], timeline: Timeline, earlier: Message
   require is_timeline_of(logs, timeline) and leads_to(earlier, later)
   require has_message(logs, earlier) and has_message(logs, later)
   claim time_of(timeline, earlier.send) < time_of(timeline, later.send)
-
-  if earlier.receive is some(receive) {
-    cause_is_first(logs, timeline, earlier.send, receive)
-    cause_is_first(logs, timeline, receive, later.send)
-  }
-}
-
-proof fn cause_is_first(logs: [List<Entry>], timeline: Timeline, cause: Event, effect: Event) {
-  require is_timeline_of(logs, timeline) and is_direct_cause(logs, cause, effect)
-  claim time_of(timeline, cause) < time_of(timeline, effect)
 }
 
 spec fn time_of(timeline: Timeline, event: Event) -> Int {

@@ -107,7 +107,6 @@ fn History.retreat(
 
   while cut[process] > most or not ask(holds, process, cut[process]) {
     invariant is_upper_bound(@logs, holds, cut, orphans)
-    invariant cut == (old cut).with_item_at(process, cut[process])
     invariant every ask(_, asked, position) returned _ {
       asked == process and cut[process] < position <= most
     }

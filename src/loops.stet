@@ -25,7 +25,6 @@ fn History.find_loop(self) -> List<Message>? {
 
     while replayed[first] < @logs[first].size {
       invariant is_replay(@logs, replayed, order)
-      invariant every process in 0..first { replayed[process] == @logs[process].size }
       invariant is_chain(@logs, replayed, chain, place_in_chain)
       invariant chain.is_empty() or chain[0].receive.process == first
       decreases (entries_after(@logs, replayed), place_in_chain.count(place => place is none))
@@ -49,6 +48,7 @@ fn History.find_loop(self) -> List<Message>? {
     }
   }
 
+  // Every log has been replayed to its end.
   prove is_timeline_of(@logs, Timeline { events: order })
 
   none
