@@ -3,6 +3,7 @@
 ## Open questions about the spec
 - **Does the start of a log count as a checkpoint?** Here it does, since a process can start over. So there's always a rollback line, though it may keep nothing.
 - **Does "can never be used" look ahead?** Here it does. A checkpoint isn't useless if it only lacks checkpoints that the other processes could still take, since a caller who deleted it would lose a usable one.
+- **Is a checkpoint from before the rollback line useless?** Here it isn't, if it's in a consistent set, since one could still roll back that far on purpose. So a caller who only wants the latest line can delete more than is listed.
 - **May a message have several receivers?** Here it may not, as the spec links a send to one receive. A broadcast is a send for each receiver.
 
 ## Rules that must always hold
@@ -12,6 +13,9 @@
 4. The messages in flight across a cut are exactly those sent inside it and not received inside it, each listed once.
 5. A checkpoint is called useless exactly when it can never be used, so deleting it never costs me a rollback line.
 6. Logs whose messages form a causal loop are refused, and the loop that I'm shown is really there. Logs that could have happened are accepted.
+7. My condition is only asked about processes and positions that exist, and at most once about each in one search.
+8. A cut is refused only if it doesn't fit the logs, and I'm told what's really wrong with it.
+9. Every call ends without a panic, if my condition does.
 
 ## Other rules
 - A message may be lost, may overtake another, and may go to its own sender.

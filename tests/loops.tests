@@ -35,6 +35,11 @@ test "messages that only wait for a loop aren't shown as part of it" {
   expect loop_in("?x | !y ?c !a !x | ?y ?a !b | ?b !c") == ["a", "b", "c"]
 }
 
+test "a loop is only shown if the logs have no other problem" {
+  expect History.new(parse("?a !a | ?b")) fails :never_sent("b", at(1, 0))
+  expect History.new(parse("?a !a | !b !b")) fails :sent_twice("b", at(1, 0), at(1, 1))
+}
+
 test "a run that happened is accepted" {
   logs = small_run(each(0..200))
   expect History.new(logs).logs == logs

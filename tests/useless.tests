@@ -25,6 +25,10 @@ test "a checkpoint isn't useless if it only lacks one that could still be taken"
   expect History.new(parse("!a | ?a #")).rollback_line() == [0, 0]
 }
 
+test "a checkpoint isn't useless just because there's a later one to roll back to" {
+  expect useless("# !a # | # ?a #") == []
+}
+
 test "logs with no checkpoints have no useless ones" {
   expect useless(each("", "|", "!a ?b | ?a !b")) == []
   expect History.new([]).useless_checkpoints() == []
