@@ -49,23 +49,29 @@ A **cut** has a position for each log, which is the number of its entries that a
 
 The last two fail with a `BadCut` unless the cut has a position in every log.
 
-A call takes time in proportion to the number of entries and processes, except that `useless_checkpoints` also sorts its answer. With two or three million entries, `History.new` takes about half a second, and a question about a tenth of a second or less. A condition may be asked about every position, so have it look its answer up, and not replay the log.
+A call takes time in proportion to the number of entries and processes, except that `useless_checkpoints` also sorts its answer. With two or three million entries, `History.new` takes about half a second, and a question about a tenth of a second or less. A condition may be asked about every position from 0 to the size of each log, so have it look its answer up, and not replay the log.
 
 ## What's proved
-These hold for all logs, and are stated in terms of the entries that you pass in. The definitions are at the end of cuts.stet.
-- Logs are accepted only if they have no causal loop, no id is sent or received twice, and every receive has a send. If they're refused, the problem that's shown is really there.
-- No cut that's returned includes a receive without its send, so none includes an event without all its causes.
+These hold for all logs, and are stated in terms of the entries that you pass in. The definitions are at the end of cuts.stet and src/problems.stet, and the rules that compare several calls are in proved.stet.
+- Logs are accepted exactly when they could have happened: no id is sent or received twice, every receive has a send, and all the entries can be put in one order that has each after its causes. So accepted logs have no causal loop. If logs are refused, the problem that's shown is really there.
+- No cut that's returned includes an event without all its causes, however far back they're followed. An event's causes are the earlier entries of its log, the send of what it receives, and their causes in turn.
 - The rollback line is made of checkpoints, and keeps as much of every log as any consistent choice of checkpoints.
 - The earliest cut meets the condition, and no consistent cut that meets it is earlier in any log. It's none only if there's no such cut. The same goes for the latest, the other way around.
-- `is_consistent` and `in_flight` give exactly the answers above, with each message once, and refuse only cuts that don't fit the logs.
-- A checkpoint is listed as useless, once, exactly when no consistent cut passes through it whose other positions are checkpoints or ends of logs.
+- A condition is only asked about a process that exists, and a position from 0 to the size of its log. One search asks at most once about each.
+- `can_restore`, `is_consistent` and `in_flight` give exactly the answers above, with each message once. The last two refuse only cuts that don't fit the logs, and the `BadCut` has the real sizes, or a log that the cut really overruns.
+- A checkpoint is listed as useless, once, exactly when no consistent cut passes through it whose other positions are checkpoints or ends of logs. It stays useless however the logs grow, even if processes join. One that isn't listed is in a consistent set as soon as every process takes another checkpoint.
+- If you turn any useless checkpoints into `:local` entries, the logs are still accepted, and the rollback line is the same as it would have been, now and however they grow. The other checkpoints are just as useless or usable as they would have been, so you can do it again.
 - Every call ends without a panic, provided that your condition does too and memory doesn't run out.
 
-The searches that take a condition are proved for one that's any set of positions (proved.stet).
+### Where the proofs stop
+- The searches that take a condition are proved for one that's any set of positions (proved.stet). That stands for every condition that always returns. `stet prove` notes that a few lines of src/earliest.stet aren't proved where nothing calls them, but they are for proved.stet.
+- The proof of "at most once" counts the calls that go through the helper `ask`. That a search makes no others is only tested.
+- To prove that a function of your own can't panic or hang in this package, give it `claim never panics` and `claim terminates`. A `must not panic` or `must terminate` line in your program isn't enough if it calls `rollback_line`, `earliest_cut` or `latest_cut`, as Stet then refuses to use this package's claims for it.
 
 ## What's only tested
-- The wording of the error messages.
+- That taking useless checkpoints out of the logs altogether only shifts the rollback line's positions.
+- Which problem is shown when logs or a cut have several, and the wording of the error messages.
 - Speed, on histories of up to three million entries or half a million processes (test/large.stet).
-- That a useless checkpoint stays useless as the logs grow.
+- That `stet add` warns of no guard or loop, and that the example above prints what it says (test/importer.sh).
 
-The tests also compare the answers with a slow model that tries every cut of small histories.
+The tests also compare the answers with a slow model that tries every cut of small histories, follows each event's causes back, and runs the logs one entry at a time. No rule rests on a check at run time.
