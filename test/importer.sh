@@ -30,3 +30,19 @@ END
 stet prove
 stet run > printed.txt
 printf '%s\n' '[1, 1]' '[1, 1]' | diff - printed.txt
+
+# A program that may not panic or hang can still be released.
+cat > src/main.stet <<'END'
+must not panic
+must terminate
+
+import local/cuts { History }
+
+fn main() {
+  history = History.new([[:send("a"), :checkpoint], [:receive("a"), :checkpoint]])
+  Console.print("{history.rollback_line()}")
+}
+END
+stet release
+out/main > printed.txt
+printf '%s\n' '[2, 2]' | diff - printed.txt
