@@ -31,7 +31,7 @@ stet prove
 stet run > printed.txt
 printf '%s\n' '[1, 1]' '[1, 1]' | diff - printed.txt
 
-# A program that may not panic or hang can still be released.
+# A program that may not panic or hang can still be released, whichever calls it makes.
 cat > src/main.stet <<'END'
 must not panic
 must terminate
@@ -41,8 +41,32 @@ import local/cuts { History }
 fn main() {
   history = History.new([[:send("a"), :checkpoint], [:receive("a"), :checkpoint]])
   Console.print("{history.rollback_line()}")
+  Console.print("{history.useless_checkpoints()}")
+  Console.print("{history.earliest_cut((process, position) => process == 0 or position > 0) else []}")
+  Console.print("{history.latest_cut((process, position) => process == 1 or position == 0) else []}")
+  Console.print("{history.can_restore(0, 1)}")
+  Console.print("{history.is_consistent([1, 1])}")
+  Console.print("{history.in_flight([1, 0])}")
+  _ = history.in_flight([3, 0]) catch fault { Console.print("{fault}") }
+  _ = History.new([[:receive("a")]]) catch problem { Console.print("{problem}") }
 }
 END
+
+# A call that's added to the package has to be added to that program too.
+for call in $(sed -n 's/^pub fn \([A-Za-z]*\.\)*\([a-z_0-9]*\).*/\2/p' "$package"/cuts.stet "$package"/src/*.stet); do
+  grep -q "\.$call(" src/main.stet || { echo "The program doesn't call $call."; exit 1; }
+done
+
 stet release
 out/main > printed.txt
-printf '%s\n' '[2, 2]' | diff - printed.txt
+diff - printed.txt <<'END'
+[2, 2]
+[]
+[1, 1]
+[0, 0]
+false
+true
+[a is sent at entry 0 of log 0 and received at entry 0 of log 1]
+the cut is past the end of log 0
+message a is received at entry 0 of log 0, but no log sends it
+END
