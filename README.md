@@ -51,6 +51,8 @@ The last two fail with a `BadCut` unless the cut has a position in every log.
 
 A call takes time in proportion to the number of entries and processes, except that `useless_checkpoints` also sorts its answer. With two or three million entries, `History.new` takes about half a second, and a question about a tenth of a second or less. A condition may be asked about every position from 0 to the size of each log, so have it look its answer up, and not replay the log.
 
+A program with `must not panic` and `must terminate` can make any of these calls. Those lines cover its conditions too, so have them look things up with `get`.
+
 ## What's proved
 These hold for all logs, and are stated in terms of the entries that you pass in. The definitions are at the end of cuts.stet and src/problems.stet, and the rules that compare several calls are in proved.stet.
 - Logs are accepted exactly when they could have happened: no id is sent or received twice, every receive has a send, and all the entries can be put in one order that has each after its causes. So accepted logs have no causal loop. If logs are refused, the problem that's shown is really there.
@@ -66,12 +68,11 @@ These hold for all logs, and are stated in terms of the entries that you pass in
 ### Where the proofs stop
 - The searches that take a condition are proved for one that's any set of positions (proved.stet). That stands for every condition that always returns. `stet prove` notes that a few lines of src/earliest.stet aren't proved where nothing calls them, but they are for proved.stet.
 - The proof of "at most once" counts the calls that go through the helper `ask`. That a search makes no others is only tested.
-- To prove that a function of your own can't panic or hang in this package, give it `claim never panics` and `claim terminates`. A `must not panic` or `must terminate` line in your program isn't enough if it calls `rollback_line`, `earliest_cut` or `latest_cut`, as Stet then refuses to use this package's claims for it.
 
 ## What's only tested
 - That taking useless checkpoints out of the logs altogether only shifts the rollback line's positions.
 - Which problem is shown when logs or a cut have several, and the wording of the error messages.
 - Speed, on histories of up to three million entries or half a million processes (test/large.stet).
-- That `stet add` warns of no guard or loop, and that the example above prints what it says (test/importer.sh).
+- That `stet add` warns of no guard or loop, that a program with those two `must` lines can be released, and that the example above prints what it says (test/importer.sh).
 
 The tests also compare the answers with a slow model that tries every cut of small histories, follows each event's causes back, and runs the logs one entry at a time. No rule rests on a check at run time.

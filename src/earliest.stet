@@ -65,22 +65,34 @@ fn History.advance(
 ) -> Bool {
   // This isn't a `proved require`, as the indexes have to be safe whatever the condition is.
   require process < cut.size and cut.size == @logs.size
-  proved require is_lower_bound(@logs, holds, cut, needed)
-  proved require every other: Cut {
-    if is_answer(@logs, holds, other) { least <= other[process] }
-  }
 
+  // This mustn't mention the condition, or an importer's `must not panic` couldn't be proved.
+  proved require lists_needed(@logs, cut, needed)
   claim if result {
-    is_lower_bound(@logs, holds, cut, needed)
+    lists_needed(@logs, cut, needed)
       and cut == (old cut).with_item_at(process, cut[process])
       and least <= cut[process]
       and holds(process, cut[process])
-  } else {
-    every other: Cut { not is_answer(@logs, holds, other) }
+  }
+
+  claim every other: Cut {
+    if is_answer(@logs, holds, other)
+        and is_past(other, old cut, old needed)
+        and least <= other[process] {
+      result and is_past(other, cut, needed)
+    }
   }
 
   while cut[process] < least or not ask(holds, process, cut[process]) {
-    invariant is_lower_bound(@logs, holds, cut, needed)
+    invariant lists_needed(@logs, cut, needed)
+    invariant every other: Cut {
+      if is_answer(@logs, holds, other)
+          and is_past(other, old cut, old needed)
+          and least <= other[process] {
+        is_past(other, cut, needed)
+      }
+    }
+
     invariant every ask(_, asked, position) returned _ {
       asked == process and least <= position < cut[process]
     }
@@ -102,16 +114,23 @@ spec fn is_lower_bound(
   cut: [Size],
   needed: [Event],
 ) -> Bool {
+  lists_needed(logs, cut, needed) and every other: Cut {
+    if is_answer(logs, holds, other) { is_past(other, cut, needed) }
+  }
+}
+
+// Each receive in the cut has its send in the cut too, or among the needed ones.
+spec fn lists_needed(logs: [List<Entry>], cut: [Size], needed: [Event]) -> Bool {
   fits(logs, cut)
     and (every send in needed { has_event(logs, send) })
-    and (every send: Event, receive: Event {
+    and every send: Event, receive: Event {
       if is_message(logs, send, receive) and includes(cut, receive) {
         includes(cut, send) or needed.has(send)
       }
-    })
-    and every other: Cut {
-      if is_answer(logs, holds, other) {
-        is_within(cut, other) and every send in needed { includes(other, send) }
-      }
     }
+}
+
+// The other cut includes this one and the needed sends.
+spec fn is_past(other: [Size], cut: [Size], needed: [Event]) -> Bool {
+  is_within(cut, other) and every send in needed { includes(other, send) }
 }

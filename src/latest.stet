@@ -91,22 +91,34 @@ fn History.retreat(
 ) -> Bool {
   // This isn't a `proved require`, as the indexes have to be safe whatever the condition is.
   require process < cut.size
-  proved require is_upper_bound(@logs, holds, cut, orphans)
-  proved require every other: Cut {
-    if is_answer(@logs, holds, other) { other[process] <= most }
-  }
 
+  // This mustn't mention the condition, or an importer's `must not panic` couldn't be proved.
+  proved require lists_orphans(@logs, cut, orphans)
   claim if result {
-    is_upper_bound(@logs, holds, cut, orphans)
+    lists_orphans(@logs, cut, orphans)
       and cut == (old cut).with_item_at(process, cut[process])
       and cut[process] <= most
       and holds(process, cut[process])
-  } else {
-    every other: Cut { not is_answer(@logs, holds, other) }
+  }
+
+  claim every other: Cut {
+    if is_answer(@logs, holds, other)
+        and is_short_of(other, old cut, old orphans)
+        and other[process] <= most {
+      result and is_short_of(other, cut, orphans)
+    }
   }
 
   while cut[process] > most or not ask(holds, process, cut[process]) {
-    invariant is_upper_bound(@logs, holds, cut, orphans)
+    invariant lists_orphans(@logs, cut, orphans)
+    invariant every other: Cut {
+      if is_answer(@logs, holds, other)
+          and is_short_of(other, old cut, old orphans)
+          and other[process] <= most {
+        is_short_of(other, cut, orphans)
+      }
+    }
+
     invariant every ask(_, asked, position) returned _ {
       asked == process and cut[process] < position <= most
     }
@@ -128,16 +140,23 @@ spec fn is_upper_bound(
   cut: [Size],
   orphans: [Event],
 ) -> Bool {
+  lists_orphans(logs, cut, orphans) and every other: Cut {
+    if is_answer(logs, holds, other) { is_short_of(other, cut, orphans) }
+  }
+}
+
+// Each receive in the cut has its send in the cut too, or is among the orphans.
+spec fn lists_orphans(logs: [List<Entry>], cut: [Size], orphans: [Event]) -> Bool {
   fits(logs, cut)
     and (every receive in orphans { has_event(logs, receive) })
-    and (every send: Event, receive: Event {
+    and every send: Event, receive: Event {
       if is_message(logs, send, receive) and includes(cut, receive) {
         includes(cut, send) or orphans.has(receive)
       }
-    })
-    and every other: Cut {
-      if is_answer(logs, holds, other) {
-        is_within(other, cut) and every receive in orphans { not includes(other, receive) }
-      }
     }
+}
+
+// The other cut is within this one, and leaves out the orphans.
+spec fn is_short_of(other: [Size], cut: [Size], orphans: [Event]) -> Bool {
+  is_within(other, cut) and every receive in orphans { not includes(other, receive) }
 }
