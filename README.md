@@ -67,7 +67,6 @@ These hold for all logs, and are stated in terms of the entries that you pass in
 
 ### Where the proofs stop
 - The searches that take a condition are proved for one that's any set of positions (proved.stet). That stands for every condition that always returns. `stet prove` notes that a few lines of src/earliest.stet aren't proved where nothing calls them, but they are for proved.stet.
-- The proof of "at most once" counts the calls that go through the helper `ask`. That a search makes no others is only tested.
 
 ## What's only tested
 - That taking useless checkpoints out of the logs altogether only shifts the rollback line's positions.

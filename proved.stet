@@ -11,6 +11,7 @@ pub fn earliest_in(history: History, positions: Set<(Size, Size)>) -> Cut? {
   claim never panics
   claim terminates
   claim before is_listed(_, process, position) { has_position(history.logs, process, position) }
+  claim is_listed.calls.size == cuts.ask.calls.size
 
   history.earliest_cut((process, position) => is_listed(positions, process, position))
 }
@@ -19,11 +20,13 @@ pub fn latest_in(history: History, positions: Set<(Size, Size)>) -> Cut? {
   claim never panics
   claim terminates
   claim before is_listed(_, process, position) { has_position(history.logs, process, position) }
+  claim is_listed.calls.size == cuts.ask.calls.size
 
   history.latest_cut((process, position) => is_listed(positions, process, position))
 }
 
 // Claims about this see every call of the condition, even one that a search made without `ask`.
+// There are only as many as `ask` has, so the searches' own "at most once" covers them all.
 fn is_listed(positions: Set<(Size, Size)>, process: Size, position: Size) -> Bool {
   positions.has((process, position))
 }
