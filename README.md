@@ -61,7 +61,7 @@ These hold for all logs, and are stated in terms of the entries that you pass in
 - The earliest cut meets the condition, and no consistent cut that meets it is earlier in any log. It's none only if there's no such cut. The same goes for the latest, the other way around.
 - A condition is only asked about a process that exists, and a position from 0 to the size of its log. One search asks at most once about each.
 - `can_restore`, `is_consistent` and `in_flight` give exactly the answers above, with each message once. The last two refuse only cuts that don't fit the logs, and the `BadCut` has the real sizes, or a log that the cut really overruns.
-- A checkpoint is listed as useless, once, exactly when no consistent cut passes through it whose other positions are checkpoints or ends of logs. It stays useless however the logs grow, even if processes join. One that isn't listed is in a consistent set as soon as every process takes another checkpoint.
+- A checkpoint is listed as useless, once, exactly when no consistent cut passes through it whose other positions are checkpoints or ends of logs. It stays useless however the logs grow, even if processes join. One that isn't listed is in a consistent set if every process's next entry is a checkpoint. If they log other things first, it may still become useless.
 - If you turn any useless checkpoints into `:local` entries, the logs are still accepted, and the rollback line is the same as it would have been, now and however they grow. The other checkpoints are just as useless or usable as they would have been, so you can do it again.
 - Every call ends without a panic, provided that your condition does too and memory doesn't run out.
 

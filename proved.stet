@@ -43,7 +43,7 @@ pub proof fn useless_checkpoints_stay_useless(now: History, later: History) {
   useless_after_growth(now.logs, later.logs)
 }
 
-// One that isn't listed is in a consistent set as soon as every process takes another checkpoint.
+// One that isn't listed is in a consistent set if every process's next entry is a checkpoint.
 pub proof fn other_checkpoints_can_be_used(now: History, later: [List<Entry>], event: Event) {
   require has_event(now.logs, event) and now.logs[event.process][event.index] is :checkpoint
   require not now.useless_checkpoints().has(event)

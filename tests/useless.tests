@@ -25,6 +25,12 @@ test "a checkpoint isn't useless if it only lacks one that could still be taken"
   expect History.new(parse("!a | ?a #")).rollback_line() == [0, 0]
 }
 
+test "a checkpoint can become useless if another process receives before its next checkpoint" {
+  expect useless("!ask | ?ask # !reply") == []
+  expect useless("!ask # ?reply | ?ask # !reply #") == []
+  expect useless("!ask ?reply # | ?ask # !reply #") == [at(1, 1)]
+}
+
 test "a checkpoint isn't useless just because there's a later one to roll back to" {
   expect useless("# !a # | # ?a #") == []
 }
