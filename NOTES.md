@@ -1,10 +1,11 @@
 # Notes
 
 ## Open questions about the spec
+- **Should logs with a part missing be supported?** Here they aren't. If a crash lost a send that another process received, they're refused, and there's no rollback line until the caller adds that send. If old entries were trimmed and a send outlived its receive, nothing can tell, and the message is listed as in flight. The alternative is for the caller to say which logs crashed or were trimmed.
 - **Does the start of a log count as a checkpoint?** Here it does, since a process can start over. So there's always a rollback line, though it may keep nothing.
 - **Does "can never be used" look ahead?** Here it does. A checkpoint isn't useless if it only lacks checkpoints that the other processes could still take, since a caller who deleted it would lose a usable one.
 - **Is a checkpoint from before the rollback line useless?** Here it isn't, if it's in a consistent set, since one could still roll back that far on purpose. So a caller who only wants the latest line can delete more than is listed.
-- **May a message have several receivers?** Here it may not, as the spec links a send to one receive. A broadcast is a send for each receiver.
+- **May a message have several receivers?** Here it may not, as the spec links a send to one receive. A broadcast is a send for each receiver, and a message that the network delivered twice is refused too.
 
 ## Rules that must always hold
 1. No cut that I'm given includes an event without all its causes.
@@ -20,7 +21,6 @@
 ## Other rules
 - A message may be lost, may overtake another, and may go to its own sender.
 - Ids are compared byte for byte, across all the logs.
-- Logs have to be whole from their start. If a send was trimmed away and its receive wasn't, they're refused.
 - If logs have several problems, one is shown. A loop is looked for last, and the one that's shown may not be the shortest.
 - A cut of the wrong size is refused for that. Otherwise the first log that it overruns is named.
 - Messages in flight are in the order of their sends, and useless checkpoints in their own order, both log by log.

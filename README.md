@@ -49,6 +49,11 @@ A **cut** has a position for each log, which is the number of its entries that a
 
 The last two fail with a `BadCut` unless the cut has a position in every log.
 
+Pass each log whole, from its start:
+- **Don't trim old entries.** A message whose receive was trimmed away looks lost, so `in_flight` lists it, and you'd deliver it twice. Position 0 would no longer mean starting over, either.
+- **To delete a checkpoint, turn its entry into `:local`.** Taking it out would move every later entry.
+- **If a crash lost the end of a log,** a receive may be refused as `:never_sent`. Add each such send to the end of the crashed process's log, and the rollback line will undo its receive.
+
 A call takes time in proportion to the number of entries and processes, except that `useless_checkpoints` also sorts its answer. With two or three million entries, `History.new` takes about half a second, and a question about a tenth of a second or less. A condition may be asked about every position from 0 to the size of each log, so have it look its answer up, and not replay the log.
 
 A program with `must not panic` and `must terminate` can make any of these calls. Those lines cover its conditions too, so have them look things up with `get`.
@@ -70,6 +75,7 @@ These hold for all logs, and are stated in terms of the entries that you pass in
 
 ## What's only tested
 - That taking useless checkpoints out of the logs altogether only shifts the rollback line's positions.
+- That adding the sends that a crash lost after a log's last checkpoint gives the same rollback line as the whole logs.
 - Which problem is shown when logs or a cut have several, and the wording of the error messages.
 - Speed, on histories of up to three million entries or half a million processes (test/large.stet).
 - That `stet add` warns of no guard or loop, that a program with those two `must` lines can be released, and that the example above prints what it says (test/importer.sh).
