@@ -1,28 +1,34 @@
 # Notes
 
 ## Open questions about the spec
-- **Should logs with a part missing be supported?** Here they aren't. If a crash lost a send that another process received, they're refused, and there's no rollback line until the caller adds that send. If old entries were trimmed and a send outlived its receive, nothing can tell, and the message is listed as in flight. The alternative is for the caller to say which logs crashed or were trimmed.
-- **Does the start of a log count as a checkpoint?** Here it does, since a process can start over. So there's always a rollback line, though it may keep nothing.
-- **Does "can never be used" look ahead?** Here it does. A checkpoint isn't useless if it only lacks checkpoints that the other processes could still take, since a caller who deleted it would lose a usable one.
-- **Is a checkpoint from before the rollback line useless?** Here it isn't, if it's in a consistent set, since one could still roll back that far on purpose. So a caller who only wants the latest line can delete more than is listed.
-- **May a message have several receivers?** Here it may not, as the spec links a send to one receive. A broadcast is a send for each receiver, and a message that the network delivered twice is refused too.
+- **What if a log would grow past position 2^56?** That's the largest `Size`, so no answer could name a later position. Only a start that's passed to `resume` can get near it. The ticket doesn't list it as a reason to refuse, but says that no number makes a call panic. So here the resumption or addition is refused as `:too_long`.
 
 ## Rules that must always hold
+After a trim, these are about the cuts from the start on, and the entries and messages that are kept or carried.
 1. No cut that I'm given includes an event without all its causes.
 2. A rollback line is made of checkpoints, and keeps as much of every log as any consistent choice of checkpoints could.
 3. The earliest cut meets my condition in every process, and no consistent cut that meets it is earlier in any log. I'm told that there's none only if there's none.
 4. The messages in flight across a cut are exactly those sent inside it and not received inside it, each listed once.
 5. A checkpoint is called useless exactly when it can never be used, so deleting it never costs me a rollback line.
-6. Logs whose messages form a causal loop are refused, and the loop that I'm shown is really there. Logs that could have happened are accepted.
-7. My condition is only asked about processes and positions that exist, and at most once about each in one search.
-8. A cut is refused only if it doesn't fit the logs, and I'm told what's really wrong with it.
-9. Every call ends without a panic, if my condition does.
+6. Logs whose messages form a causal loop are refused, and the loop that I'm shown is really there. Logs that could have happened are accepted, whether they're given whole, added to or resumed.
+7. My condition is only asked about processes that exist and positions from the start to the end of their logs, and at most once about each in one search.
+8. A cut is refused only if it doesn't fit the logs or is before the start, and I'm told what's really wrong with it. So is a start that I resume from.
+9. Every call ends without a panic, whatever numbers I pass, if my condition does.
+10. However I add, trim and resume, if I reuse no id, the rollback line is that of the whole logs. So are the useless checkpoints among those kept, and the consistency and messages in flight of every cut from the start on.
+11. A refused addition leaves the history exactly as it was.
 
 ## Other rules
+- The start of a log counts as a checkpoint, so there's always a rollback line, though it may keep nothing.
+- "Can never be used" looks ahead. A checkpoint isn't useless if it only lacks checkpoints that the other processes could still take, or because it's before the rollback line.
+- A message has one receiver. A broadcast is a send for each receiver, and a message that the network delivered twice is refused.
 - A message may be lost, may overtake another, and may go to its own sender.
+- A carried message stays carried until a trim passes its receive, so a lost one is carried for good.
 - Ids are compared byte for byte, across all the logs.
-- If logs have several problems, one is shown. A loop is looked for last, and the one that's shown may not be the shortest.
-- A cut of the wrong size is refused for that. Otherwise the first log that it overruns is named.
+- If logs or an addition have several problems, one is shown. A loop is looked for last, and the one that's shown may start at any of its messages, and may not be the shortest.
+- If an addition repeats a send or a receive that the history has, the history's is named first.
+- An extra list in an addition is a process that joins, even if it's empty.
+- `resume` checks the size of the start, then the carried messages in the order given, and then the entries. A message that's listed twice is refused for its id.
+- A cut of the wrong size is refused for that. Otherwise the first log that it doesn't fit is named, whether it's before the start or past the end.
 - Messages in flight are in the order of their sends, and useless checkpoints in their own order, both log by log.
 - The messages in flight can be listed for a cut that isn't consistent. One that's received inside it but sent after it isn't among them.
 - With no processes, the only cut is the empty one, which is consistent and meets every condition.
