@@ -13,36 +13,66 @@ part src/useless, src/causes_proof, src/useless_proof
 // One line of a process's log. A send and a receive with the same id are the two ends of a message.
 pub type Entry = local | checkpoint | send(Text) | receive(Text)
 
-// Names the entry logs[process][index].
+// Names an entry of a process's log. The index counts from the log's true beginning.
 pub data Event { process: Size, index: Size }
 
 // The receive is none if no log has one.
 pub data Message { id: Text, send: Event, receive: Event? }
 
-// How many entries of each log are inside the cut, from none of them to all.
+// How many entries of each log are inside the cut, counting from the log's true beginning.
 pub type Cut = List<Size>
 
 // A log for each process, in which every receive has been matched with its send.
-pub type History { pub readonly logs: List<List<Entry>>, links: List<List<Link>> }
-  claim are_linked(@logs, @links)
+pub type History {
+  pub readonly start: Cut,
+  // The entries from the start on, so an event is at logs[process][index - start[process]].
+  pub readonly logs: List<List<Entry>>,
+  links: List<List<Link>>,
+}
+  claim @start.size == @logs.size
+  claim has_room(@kept()) and are_linked(@kept(), @links)
 
 // Accepts the logs if they could have happened. A message needn't have been received yet.
 pub fn History.new(take logs: List<List<Entry>>) -> History fails Problem {
-  claim succeeds == could_have_happened(old logs)
+  spec given = whole(old logs)
+
+  claim succeeds == could_have_happened(given)
   claim if succeeds {
-    result.logs == old logs and are_matched(old logs) and has_no_loop(old logs)
+    result.kept() == given and are_matched(given) and has_no_loop(given)
   }
 
-  claim if fails problem { has_problem(old logs, problem) }
+  claim if fails problem { has_problem(given, problem) }
   claim never panics
   claim terminates
 
-  proof timeline_means_no_loop(logs)
+  proof timeline_means_no_loop(given)
 
   links = link_messages(logs)
-  history = History { logs, links }
+  history = History { start: List.filled(logs.size, Size(0)), logs, links }
   if history.find_loop() is some(messages) { fail :causal_loop(messages) }
   history
+}
+
+// Returns the position at the end of each log.
+pub fn History.ends(self) -> Cut {
+  claim result.size == @logs.size
+  claim every process, end in result { end == @kept().end(process) }
+  claim never panics
+  claim terminates
+
+  List.filled_by(@logs.size, process => @end(process))
+}
+
+fn History.end(self, process: Size) -> Size {
+  proved require process < @logs.size
+
+  @start[process] + @logs[process].size
+}
+
+fn History.entry(self, event: Event) -> read Entry {
+  proved require has_event(@kept(), event)
+
+  @logs[event.process][event.index - @start[event.process]]
 }
 
 fn Event.is_in(self, cut: [Size]) -> Bool {
@@ -58,42 +88,69 @@ fn ask(holds: pure fn(Size, Size) -> Bool, process: Size, position: Size) -> Boo
 
 // The claims are written in terms of these definitions, which are never compiled.
 
-pub spec fn has_event(logs: [List<Entry>], event: Event) -> Bool {
-  event.process < logs.size and event.index < logs[event.process].size
+// The entries of each log from its start on.
+pub spec data Logs { start: Cut, entries: List<List<Entry>> } where start.size == entries.size
+
+pub spec fn Logs.count(self) -> Int { @entries.size }
+
+pub spec fn Logs.end(self, process: Int) -> Int {
+  require 0 <= process < @count()
+
+  @start[process] + @entries[process].size
 }
 
-pub spec fn has_position(logs: [List<Entry>], process: Size, position: Size) -> Bool {
-  process < logs.size and position <= logs[process].size
+pub spec fn Logs.entry(self, event: Event) -> Entry {
+  require has_event(self, event)
+
+  @entries[event.process][event.index - @start[event.process]]
 }
 
-pub spec fn sends(logs: [List<Entry>], event: Event, id: Text) -> Bool {
-  has_event(logs, event) and logs[event.process][event.index] == :send(id)
+pub spec fn History.kept(self) -> Logs { Logs { start: @start, entries: @logs } }
+
+pub spec fn whole(entries: [List<Entry>]) -> Logs {
+  Logs { start: entries.map(_ => Size(0)), entries }
 }
 
-pub spec fn receives(logs: [List<Entry>], event: Event, id: Text) -> Bool {
-  has_event(logs, event) and logs[event.process][event.index] == :receive(id)
+// Every position is a Size.
+pub spec fn has_room(logs: Logs) -> Bool {
+  every process in 0..logs.count() { logs.end(process) <= Size.largest() }
+}
+
+pub spec fn has_event(logs: Logs, event: Event) -> Bool {
+  event.process < logs.count()
+    and logs.start[event.process] <= event.index < logs.end(event.process)
+}
+
+pub spec fn has_position(logs: Logs, process: Int, position: Int) -> Bool {
+  0 <= process < logs.count() and logs.start[process] <= position <= logs.end(process)
+}
+
+pub spec fn sends(logs: Logs, event: Event, id: Text) -> Bool {
+  has_event(logs, event) and logs.entry(event) == :send(id)
+}
+
+pub spec fn receives(logs: Logs, event: Event, id: Text) -> Bool {
+  has_event(logs, event) and logs.entry(event) == :receive(id)
 }
 
 // Whether two events are the ends of one message.
-pub spec fn is_message(logs: [List<Entry>], send: Event, receive: Event) -> Bool {
-  has_event(logs, send)
-    and logs[send.process][send.index] is :send(id)
-    and receives(logs, receive, id)
+pub spec fn is_message(logs: Logs, send: Event, receive: Event) -> Bool {
+  has_event(logs, send) and logs.entry(send) is :send(id) and receives(logs, receive, id)
 }
 
 // The cause is earlier in the same log, or sends what the effect receives.
-pub spec fn is_direct_cause(logs: [List<Entry>], cause: Event, effect: Event) -> Bool {
+pub spec fn is_direct_cause(logs: Logs, cause: Event, effect: Event) -> Bool {
   is_message(logs, cause, effect)
     or (has_event(logs, effect) and cause.process == effect.process and cause.index < effect.index)
 }
 
 // Each event is a direct cause of the next.
-pub spec fn is_causal_chain(logs: [List<Entry>], chain: [Event]) -> Bool {
+pub spec fn is_causal_chain(logs: Logs, chain: [Event]) -> Bool {
   chain.size > 0 and every at in 1..chain.size { is_direct_cause(logs, chain[at - 1], chain[at]) }
 }
 
 // No id is sent twice or received twice, and each one that's received is sent.
-pub spec fn are_matched(logs: [List<Entry>]) -> Bool {
+pub spec fn are_matched(logs: Logs) -> Bool {
   every id: Text, event: Event {
     (if receives(logs, event, id) {
       any send: Event { sends(logs, send, id) }
@@ -106,14 +163,14 @@ pub spec fn are_matched(logs: [List<Entry>]) -> Bool {
 }
 
 // The message has the id of its send, and the receive that the logs have for that, if any.
-pub spec fn has_message(logs: [List<Entry>], message: Message) -> Bool {
+pub spec fn has_message(logs: Logs, message: Message) -> Bool {
   sends(logs, message.send, message.id) and every event: Event {
     receives(logs, event, message.id) == (message.receive == event)
   }
 }
 
 // Each message is received before the next is sent, and the last before the first is sent.
-pub spec fn is_loop(logs: [List<Entry>], messages: [Message]) -> Bool {
+pub spec fn is_loop(logs: Logs, messages: [Message]) -> Bool {
   messages.size > 0
     and (every message in messages { has_message(logs, message) })
     and (every at in 1..messages.size { leads_to(messages[at - 1], messages[at]) })
@@ -126,7 +183,7 @@ pub spec fn leads_to(earlier: Message, later: Message) -> Bool {
     and receive.index < later.send.index
 }
 
-pub spec fn has_no_loop(logs: [List<Entry>]) -> Bool {
+pub spec fn has_no_loop(logs: Logs) -> Bool {
   every messages: List<Message> { not is_loop(logs, messages) }
 }
 
@@ -134,12 +191,12 @@ pub spec fn has_no_loop(logs: [List<Entry>]) -> Bool {
 pub spec data Timeline { events: List<Event> }
 
 // The timeline has each event once, and none before one of its causes.
-pub spec fn is_timeline_of(logs: [List<Entry>], timeline: Timeline) -> Bool {
+pub spec fn is_timeline_of(logs: Logs, timeline: Timeline) -> Bool {
   (every event: Event { timeline.events.has(event) == has_event(logs, event) })
     and has_causes_first(logs, timeline.events)
 }
 
-pub spec fn has_causes_first(logs: [List<Entry>], events: [Event]) -> Bool {
+pub spec fn has_causes_first(logs: Logs, events: [Event]) -> Bool {
   every later, event in events {
     every earlier in 0..later {
       event != events[earlier] and not is_direct_cause(logs, event, events[earlier])
@@ -147,13 +204,14 @@ pub spec fn has_causes_first(logs: [List<Entry>], events: [Event]) -> Bool {
   }
 }
 
-pub spec fn could_have_happened(logs: [List<Entry>]) -> Bool {
+pub spec fn could_have_happened(logs: Logs) -> Bool {
   are_matched(logs) and any timeline: Timeline { is_timeline_of(logs, timeline) }
 }
 
 // The cut has a position in every log.
-pub spec fn fits(logs: [List<Entry>], cut: [Size]) -> Bool {
-  cut.size == logs.size and every process, log in logs { cut[process] <= log.size }
+pub spec fn fits(logs: Logs, cut: [Size]) -> Bool {
+  cut.size == logs.count()
+    and every process, position in cut { has_position(logs, process, position) }
 }
 
 pub spec fn includes(cut: [Size], event: Event) -> Bool {
@@ -161,14 +219,14 @@ pub spec fn includes(cut: [Size], event: Event) -> Bool {
 }
 
 // Nothing is received before it's sent.
-pub spec fn is_consistent_cut(logs: [List<Entry>], cut: [Size]) -> Bool {
+pub spec fn is_consistent_cut(logs: Logs, cut: [Size]) -> Bool {
   fits(logs, cut) and every send: Event, receive: Event {
     if is_message(logs, send, receive) and includes(cut, receive) { includes(cut, send) }
   }
 }
 
 // However far back a chain of causes is followed from an event in the cut, it stays in the cut.
-pub spec fn has_all_causes(logs: [List<Entry>], cut: [Size]) -> Bool {
+pub spec fn has_all_causes(logs: Logs, cut: [Size]) -> Bool {
   every chain: List<Event> {
     if is_causal_chain(logs, chain) and includes(cut, chain[chain.size - 1]) {
       includes(cut, chain[0])
@@ -177,35 +235,36 @@ pub spec fn has_all_causes(logs: [List<Entry>], cut: [Size]) -> Bool {
 }
 
 // A consistent cut where every process meets the condition.
-pub spec fn is_answer(
-  logs: [List<Entry>],
-  holds: pure fn(Size, Size) -> Bool,
-  cut: [Size],
-) -> Bool {
-  is_consistent_cut(logs, cut) and every process in 0..logs.size { holds(process, cut[process]) }
+pub spec fn is_answer(logs: Logs, holds: pure fn(Size, Size) -> Bool, cut: [Size]) -> Bool {
+  is_consistent_cut(logs, cut) and every process in 0..logs.count() { holds(process, cut[process]) }
 }
 
-pub spec fn is_restorable(log: [Entry], position: Int) -> Bool {
-  position == 0 or (0 < position <= log.size and log[position - 1] is :checkpoint)
+pub spec fn is_restorable(logs: Logs, process: Int, position: Int) -> Bool {
+  has_position(logs, process, position)
+    and (position == logs.start[process]
+      or logs.entries[process][position - logs.start[process] - 1] is :checkpoint)
 }
 
 // A consistent set of checkpoints.
-pub spec fn is_recovery(logs: [List<Entry>], cut: [Size]) -> Bool {
-  is_consistent_cut(logs, cut) and every process, log in logs { is_restorable(log, cut[process]) }
+pub spec fn is_recovery(logs: Logs, cut: [Size]) -> Bool {
+  is_consistent_cut(logs, cut)
+    and every process, position in cut { is_restorable(logs, process, position) }
 }
 
 // A process that's at the end of its log could still take a checkpoint there.
-pub spec fn is_stop(log: [Entry], position: Int) -> Bool {
-  is_restorable(log, position) or position == log.size
+pub spec fn is_stop(logs: Logs, process: Int, position: Int) -> Bool {
+  is_restorable(logs, process, position)
+    or (has_position(logs, process, position) and position == logs.end(process))
 }
 
 // A consistent set of checkpoints, some of which may not have been taken yet.
-pub spec fn is_possible_recovery(logs: [List<Entry>], cut: [Size]) -> Bool {
-  is_consistent_cut(logs, cut) and every process, log in logs { is_stop(log, cut[process]) }
+pub spec fn is_possible_recovery(logs: Logs, cut: [Size]) -> Bool {
+  is_consistent_cut(logs, cut)
+    and every process, position in cut { is_stop(logs, process, position) }
 }
 
-pub spec fn is_useless(logs: [List<Entry>], event: Event) -> Bool {
-  has_event(logs, event) and logs[event.process][event.index] is :checkpoint and every cut: Cut {
+pub spec fn is_useless(logs: Logs, event: Event) -> Bool {
+  has_event(logs, event) and logs.entry(event) is :checkpoint and every cut: Cut {
     if is_possible_recovery(logs, cut) { cut[event.process] != event.index + 1 }
   }
 }
@@ -215,7 +274,7 @@ pub spec fn is_within(inner: [Size], outer: [Size]) -> Bool {
   inner.size == outer.size and every process in 0..inner.size { inner[process] <= outer[process] }
 }
 
-pub spec fn is_in_flight(logs: [List<Entry>], cut: [Size], message: Message) -> Bool {
+pub spec fn is_in_flight(logs: Logs, cut: [Size], message: Message) -> Bool {
   has_message(logs, message)
     and includes(cut, message.send)
     and not (message.receive is some(receive) and includes(cut, receive))
@@ -228,6 +287,6 @@ pub spec fn are_in_order(messages: [Message]) -> Bool {
   }
 }
 
-spec fn entries_after(logs: [List<Entry>], cut: [Size]) -> Int {
-  logs.sum(log => log.size) - cut.sum()
-}
+spec fn Logs.total(self) -> Int { @start.sum() + @entries.sum(log => log.size) }
+
+spec fn entries_after(logs: Logs, cut: [Size]) -> Int { logs.total() - cut.sum() }

@@ -1,7 +1,7 @@
 // This file is only here for its proofs. The package's users can't import it.
 import ./cuts {
-  Cut, Entry, Event, History, could_have_happened, has_event, has_position, is_message,
-  is_possible_recovery, is_recovery, is_restorable, is_useless,
+  Cut, Entry, Event, History, Logs, could_have_happened, has_event, has_position, has_room,
+  is_message, is_possible_recovery, is_recovery, is_restorable, is_useless,
 }
 
 // A function that takes a condition is proved for the conditions that the package passes to it.
@@ -10,7 +10,7 @@ import ./cuts {
 pub fn earliest_in(history: History, positions: Set<(Size, Size)>) -> Cut? {
   claim never panics
   claim terminates
-  claim before is_listed(_, process, position) { has_position(history.logs, process, position) }
+  claim before is_listed(_, process, position) { has_position(history.kept(), process, position) }
   claim is_listed.calls.size == cuts.ask.calls.size
 
   history.earliest_cut((process, position) => is_listed(positions, process, position))
@@ -19,7 +19,7 @@ pub fn earliest_in(history: History, positions: Set<(Size, Size)>) -> Cut? {
 pub fn latest_in(history: History, positions: Set<(Size, Size)>) -> Cut? {
   claim never panics
   claim terminates
-  claim before is_listed(_, process, position) { has_position(history.logs, process, position) }
+  claim before is_listed(_, process, position) { has_position(history.kept(), process, position) }
   claim is_listed.calls.size == cuts.ask.calls.size
 
   history.latest_cut((process, position) => is_listed(positions, process, position))
@@ -32,38 +32,40 @@ fn is_listed(positions: Set<(Size, Size)>, process: Size, position: Size) -> Boo
 }
 
 // The processes have logged more, and others may have joined them.
-pub spec fn has_grown(logs: [List<Entry>], later: [List<Entry>]) -> Bool {
-  logs.size <= later.size and every process, log in logs { log.is_prefix_of(later[process]) }
+pub spec fn has_grown(logs: Logs, later: Logs) -> Bool {
+  logs.count() <= later.count()
+    and logs.start.is_prefix_of(later.start)
+    and every process, log in logs.entries { log.is_prefix_of(later.entries[process]) }
 }
 
 pub proof fn useless_checkpoints_stay_useless(now: History, later: History) {
-  require has_grown(now.logs, later.logs)
+  require has_grown(now.kept(), later.kept())
   claim every event in now.useless_checkpoints() { later.useless_checkpoints().has(event) }
 
-  useless_after_growth(now.logs, later.logs)
+  useless_after_growth(now.kept(), later.kept())
 }
 
 // One that isn't listed is in a consistent set if every process's next entry is a checkpoint.
-pub proof fn other_checkpoints_can_be_used(now: History, later: [List<Entry>], event: Event) {
-  require has_event(now.logs, event) and now.logs[event.process][event.index] is :checkpoint
+pub proof fn other_checkpoints_can_be_used(now: History, later: Logs, event: Event) {
+  require has_event(now.kept(), event) and now.kept().entry(event) is :checkpoint
   require not now.useless_checkpoints().has(event)
-  require has_checkpointed(now.logs, later)
+  require has_checkpointed(now.kept(), later)
   claim any cut: Cut {
     is_recovery(later, cut) and cut[event.process] == event.index + 1
   }
 
   prove every cut: Cut {
-    if is_possible_recovery(now.logs, cut) and cut[event.process] == event.index + 1 {
+    if is_possible_recovery(now.kept(), cut) and cut[event.process] == event.index + 1 {
       any other: Cut {
         is_recovery(later, other) and other[event.process] == event.index + 1
       }
     }
   } by {
     spec moved = range_list(0, cut.size).map(process => {
-      if is_restorable(now.logs[process], cut[process]) {
+      if is_restorable(now.kept(), process, cut[process]) {
         cut[process]
       } else {
-        later[process].size
+        Size(later.end(process))
       }
     })
 
@@ -71,13 +73,14 @@ pub proof fn other_checkpoints_can_be_used(now: History, later: [List<Entry>], e
   }
 }
 
-pub spec fn has_checkpointed(logs: [List<Entry>], later: [List<Entry>]) -> Bool {
-  later.size == logs.size
-    and every process, log in logs { later[process] == log + [Entry.checkpoint] }
+pub spec fn has_checkpointed(logs: Logs, later: Logs) -> Bool {
+  later.start == logs.start
+    and has_room(later)
+    and every process, log in logs.entries { later.entries[process] == log + [Entry.checkpoint] }
 }
 
 // A later recovery that's cut back to the ends of the earlier logs was a possible one then.
-proof fn useless_after_growth(logs: [List<Entry>], later: [List<Entry>]) {
+proof fn useless_after_growth(logs: Logs, later: Logs) {
   require has_grown(logs, later)
   claim every event: Event {
     if is_useless(logs, event) { is_useless(later, event) }
@@ -93,49 +96,46 @@ proof fn useless_after_growth(logs: [List<Entry>], later: [List<Entry>]) {
     }
   } by {
     spec earlier =
-      range_list(0, logs.size).map(process => Size(min(cut[process], logs[process].size)))
+      range_list(0, logs.count()).map(process => Size(min(cut[process], logs.end(process))))
     prove is_possible_recovery(logs, earlier)
   }
 }
 
 // The logs are the same, except that any of these checkpoints may have become a local event.
-pub spec fn has_deleted(logs: [List<Entry>], checkpoints: [Event], kept: [List<Entry>]) -> Bool {
-  kept.size == logs.size and every process, log in logs {
-    kept[process].size == log.size and every index, entry in log {
-      kept[process][index] == entry
-        or (kept[process][index] is :local and checkpoints.has(Event { process, index }))
+pub spec fn has_deleted(logs: Logs, checkpoints: [Event], kept: Logs) -> Bool {
+  kept.start == logs.start
+    and (every process in 0..logs.count() { kept.end(process) == logs.end(process) })
+    and every event: Event {
+      if has_event(logs, event) {
+        kept.entry(event) == logs.entry(event)
+          or (kept.entry(event) is :local and checkpoints.has(event))
+      }
     }
-  }
 }
 
 // Checkpoints that are useless now are deleted. However the run goes on, even if it doesn't, the
 // rollback line is where it would have been. No other checkpoint becomes useless or stops being so.
 pub proof fn deleting_costs_nothing(now: History, later: History, kept: History) {
-  require has_grown(now.logs, later.logs)
-  require has_deleted(later.logs, now.useless_checkpoints(), kept.logs)
+  require has_grown(now.kept(), later.kept())
+  require has_deleted(later.kept(), now.useless_checkpoints(), kept.kept())
   claim kept.rollback_line() == later.rollback_line()
   claim every event: Event {
     kept.useless_checkpoints().has(event)
-      == (later.useless_checkpoints().has(event)
-        and kept.logs[event.process][event.index] is :checkpoint)
+      == (later.useless_checkpoints().has(event) and kept.kept().entry(event) is :checkpoint)
   }
 
-  useless_after_growth(now.logs, later.logs)
-  same_recoveries(later.logs, now.useless_checkpoints(), kept.logs)
+  useless_after_growth(now.kept(), later.kept())
+  same_recoveries(later.kept(), now.useless_checkpoints(), kept.kept())
 }
 
 // So there always is such a `kept` to ask.
-pub proof fn logs_are_accepted_after_deleting(
-  now: History,
-  later: [List<Entry>],
-  kept: [List<Entry>],
-) {
-  require has_grown(now.logs, later) and could_have_happened(later)
+pub proof fn logs_are_accepted_after_deleting(now: History, later: Logs, kept: Logs) {
+  require has_grown(now.kept(), later) and could_have_happened(later)
   require has_deleted(later, now.useless_checkpoints(), kept)
   claim could_have_happened(kept)
 }
 
-proof fn same_recoveries(logs: [List<Entry>], deleted: [Event], kept: [List<Entry>]) {
+proof fn same_recoveries(logs: Logs, deleted: [Event], kept: Logs) {
   require has_deleted(logs, deleted, kept) and every event in deleted { is_useless(logs, event) }
   claim every cut: Cut { is_recovery(kept, cut) == is_recovery(logs, cut) }
   claim every cut: Cut {

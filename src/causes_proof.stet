@@ -2,7 +2,7 @@
 
 part of cuts
 
-proof fn consistent_means_all_causes(logs: [List<Entry>], cut: [Size]) {
+proof fn consistent_means_all_causes(logs: Logs, cut: [Size]) {
   require fits(logs, cut)
   claim is_consistent_cut(logs, cut) == has_all_causes(logs, cut)
 
@@ -19,7 +19,7 @@ proof fn consistent_means_all_causes(logs: [List<Entry>], cut: [Size]) {
   }
 }
 
-proof fn timeline_means_no_loop(logs: [List<Entry>]) {
+proof fn timeline_means_no_loop(logs: Logs) {
   claim every timeline: Timeline, messages: List<Message> {
     if is_timeline_of(logs, timeline) { not is_loop(logs, messages) }
   } by {
@@ -31,7 +31,7 @@ proof fn timeline_means_no_loop(logs: [List<Entry>]) {
   }
 }
 
-proof fn sends_get_later(logs: [List<Entry>], timeline: Timeline, messages: [Message], at: Int) {
+proof fn sends_get_later(logs: Logs, timeline: Timeline, messages: [Message], at: Int) {
   require is_timeline_of(logs, timeline) and is_loop(logs, messages) and 0 <= at < messages.size
   claim time_of(timeline, messages[0].send) <= time_of(timeline, messages[at].send)
   decreases at
@@ -42,7 +42,7 @@ proof fn sends_get_later(logs: [List<Entry>], timeline: Timeline, messages: [Mes
   }
 }
 
-proof fn is_sent_first(logs: [List<Entry>], timeline: Timeline, earlier: Message, later: Message) {
+proof fn is_sent_first(logs: Logs, timeline: Timeline, earlier: Message, later: Message) {
   require is_timeline_of(logs, timeline) and leads_to(earlier, later)
   require has_message(logs, earlier) and has_message(logs, later)
   claim time_of(timeline, earlier.send) < time_of(timeline, later.send)

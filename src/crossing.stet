@@ -4,11 +4,11 @@ part of cuts
 
 // Whether everything that's received inside the cut is sent inside it too.
 pub fn History.is_consistent(self, cut: [Size]) -> Bool fails BadCut {
-  claim fails == not fits(@logs, cut)
-  claim if fails fault { has_fault(@logs, cut, fault) }
-  claim if succeeds { result == is_consistent_cut(@logs, cut) }
-  claim if succeeds { result == has_all_causes(@logs, cut) } by {
-    consistent_means_all_causes(@logs, cut)
+  claim fails == not fits(@kept(), cut)
+  claim if fails fault { has_fault(@kept(), cut, fault) }
+  claim if succeeds { result == is_consistent_cut(@kept(), cut) }
+  claim if succeeds { result == has_all_causes(@kept(), cut) } by {
+    consistent_means_all_causes(@kept(), cut)
   }
 
   claim never panics
@@ -16,8 +16,8 @@ pub fn History.is_consistent(self, cut: [Size]) -> Bool fails BadCut {
 
   @check_fit(cut)
   for process, position in cut {
-    for index in 0..position {
-      invariant has_causes_before(@logs, cut, process, index)
+    for index in @start[process]..position {
+      invariant has_causes_before(@kept(), cut, process, index)
 
       :received_from(send) = @link(Event { process, index }) else continue
       if not send.is_in(cut) { return false }
@@ -30,11 +30,11 @@ pub fn History.is_consistent(self, cut: [Size]) -> Bool fails BadCut {
 // Returns the messages that are sent inside the cut, and received after it or never. They're in the
 // order of their sends, log by log. The cut needn't be consistent.
 pub fn History.in_flight(self, cut: [Size]) -> List<Message> fails BadCut {
-  claim fails == not fits(@logs, cut)
-  claim if fails fault { has_fault(@logs, cut, fault) }
+  claim fails == not fits(@kept(), cut)
+  claim if fails fault { has_fault(@kept(), cut, fault) }
   claim if succeeds {
     are_in_order(result)
-      and every message: Message { result.has(message) == is_in_flight(@logs, cut, message) }
+      and every message: Message { result.has(message) == is_in_flight(@kept(), cut, message) }
   }
 
   claim never panics
@@ -43,13 +43,13 @@ pub fn History.in_flight(self, cut: [Size]) -> List<Message> fails BadCut {
   @check_fit(cut)
   var messages = List<Message>()
   for process, position in cut {
-    invariant lists_in_flight_before(@logs, cut, messages, process, 0)
+    invariant lists_in_flight_before(@kept(), cut, messages, process, 0)
 
-    for index in 0..position {
-      invariant lists_in_flight_before(@logs, cut, messages, process, index)
+    for index in @start[process]..position {
+      invariant lists_in_flight_before(@kept(), cut, messages, process, index)
 
-      if @logs[process][index] is not :send(_) { continue }
       send = Event { process, index }
+      if @entry(send) is not :send(_) { continue }
       if @link(send) is :sent_to(receive) and receive.is_in(cut) { continue }
       messages.push(@message_of(send))
     }
@@ -59,16 +59,16 @@ pub fn History.in_flight(self, cut: [Size]) -> List<Message> fails BadCut {
 }
 
 fn History.check_fit(self, cut: [Size]) fails BadCut {
-  claim fails == not fits(@logs, cut)
-  claim if fails fault { has_fault(@logs, cut, fault) }
+  claim fails == not fits(@kept(), cut)
+  claim if fails fault { has_fault(@kept(), cut, fault) }
 
   if cut.size != @logs.size { fail :wrong_size(cut.size, @logs.size) }
-  for process, log in @logs {
-    if cut[process] > log.size { fail :past_the_end(process) }
+  for process, position in cut {
+    if position > @end(process) { fail :past_the_end(process) }
   }
 }
 
-spec fn has_causes_before(logs: [List<Entry>], cut: [Size], process: Int, index: Int) -> Bool {
+spec fn has_causes_before(logs: Logs, cut: [Size], process: Int, index: Int) -> Bool {
   every send: Event, receive: Event {
     if is_message(logs, send, receive) and is_before(receive, process, index) {
       if includes(cut, receive) { includes(cut, send) }
@@ -77,7 +77,7 @@ spec fn has_causes_before(logs: [List<Entry>], cut: [Size], process: Int, index:
 }
 
 spec fn lists_in_flight_before(
-  logs: [List<Entry>],
+  logs: Logs,
   cut: [Size],
   messages: [Message],
   process: Int,

@@ -6,25 +6,25 @@ part of cuts
 // no later in any log than another such cut. Returns none if there's no such cut.
 //
 // The condition is about the state after the first `position` entries of that process's log. It may
-// become true and then false again. It's only asked about positions that exist, from 0 to
-// the size of the log, and at most once about each.
+// become true and then false again. It's only asked about positions that exist, from the
+// start to the end of the log, and at most once about each.
 pub fn History.earliest_cut(self, holds: pure fn(Size, Size) -> Bool) -> Cut? {
-  claim if result is some(cut) { is_answer(@logs, holds, cut) }
-  claim if result is some(cut) { has_all_causes(@logs, cut) } by {
-    if result is some(found) { consistent_means_all_causes(@logs, found) }
+  claim if result is some(cut) { is_answer(@kept(), holds, cut) }
+  claim if result is some(cut) { has_all_causes(@kept(), cut) } by {
+    if result is some(found) { consistent_means_all_causes(@kept(), found) }
   }
 
   claim every other: Cut {
-    if is_answer(@logs, holds, other) { result is some(cut) and is_within(cut, other) }
+    if is_answer(@kept(), holds, other) { result is some(cut) and is_within(cut, other) }
   }
 
   claim before ask(_, process, position) {
-    has_position(@logs, process, position) and ask(_, process, position) never called
+    has_position(@kept(), process, position) and ask(_, process, position) never called
   }
 
   // A position only moves forward, and only when every answer has to be further on. `needed` has
   // the sends of the receives that were passed on the way.
-  var cut: Cut = List.filled(@logs.size, Size(0)), needed = List<Event>()
+  var cut = copy @start, needed = List<Event>()
   for process in 0..@logs.size {
     invariant every done in 0..process { holds(done, cut[done]) }
     invariant every ask(_, asked, position) returned _ {
@@ -36,12 +36,12 @@ pub fn History.earliest_cut(self, holds: pure fn(Size, Size) -> Bool) -> Cut? {
 
   while needed.last() is some(send) {
     // Once nothing is needed, this makes the cut both consistent and the earliest.
-    invariant is_lower_bound(@logs, holds, cut, needed)
+    invariant is_lower_bound(@kept(), holds, cut, needed)
     invariant every ask(_, asked, position) returned _ {
       asked < cut.size and position <= cut[asked]
     }
 
-    decreases (entries_after(@logs, cut), needed.size)
+    decreases (entries_after(@kept(), cut), needed.size)
 
     if send.is_in(cut) {
       _ = needed.pop()
@@ -67,16 +67,16 @@ fn History.advance(
   require process < cut.size and cut.size == @logs.size
 
   // This mustn't mention the condition, or an importer's `must not panic` couldn't be proved.
-  proved require lists_needed(@logs, cut, needed)
+  proved require lists_needed(@kept(), cut, needed)
   claim if result {
-    lists_needed(@logs, cut, needed)
+    lists_needed(@kept(), cut, needed)
       and cut == (old cut).with_item_at(process, cut[process])
       and least <= cut[process]
       and holds(process, cut[process])
   }
 
   claim every other: Cut {
-    if is_answer(@logs, holds, other)
+    if is_answer(@kept(), holds, other)
         and is_past(other, old cut, old needed)
         and least <= other[process] {
       result and is_past(other, cut, needed)
@@ -84,9 +84,9 @@ fn History.advance(
   }
 
   while cut[process] < least or not ask(holds, process, cut[process]) {
-    invariant lists_needed(@logs, cut, needed)
+    invariant lists_needed(@kept(), cut, needed)
     invariant every other: Cut {
-      if is_answer(@logs, holds, other)
+      if is_answer(@kept(), holds, other)
           and is_past(other, old cut, old needed)
           and least <= other[process] {
         is_past(other, cut, needed)
@@ -97,9 +97,9 @@ fn History.advance(
       asked == process and least <= position < cut[process]
     }
 
-    decreases @logs[process].size - cut[process]
+    decreases @end(process) - cut[process]
 
-    if cut[process] == @logs[process].size { return false }
+    if cut[process] == @end(process) { return false }
     if @link(Event { process, index: cut[process] }) is :received_from(send) { needed.push(send) }
     cut[process] += 1
   }
@@ -109,7 +109,7 @@ fn History.advance(
 
 // Every answer includes the cut and the needed sends, and those are all that the cut lacks.
 spec fn is_lower_bound(
-  logs: [List<Entry>],
+  logs: Logs,
   holds: pure fn(Size, Size) -> Bool,
   cut: [Size],
   needed: [Event],
@@ -120,7 +120,7 @@ spec fn is_lower_bound(
 }
 
 // Each receive in the cut has its send in the cut too, or among the needed ones.
-spec fn lists_needed(logs: [List<Entry>], cut: [Size], needed: [Event]) -> Bool {
+spec fn lists_needed(logs: Logs, cut: [Size], needed: [Event]) -> Bool {
   fits(logs, cut)
     and (every send in needed { has_event(logs, send) })
     and every send: Event, receive: Event {

@@ -4,30 +4,31 @@
 part of cuts
 
 // Returns the latest consistent set of checkpoints. Each position is just after a checkpoint, or is
-// 0 if that process has to start over.
+// the start of that log.
 pub fn History.rollback_line(self) -> Cut {
-  claim is_recovery(@logs, result) and has_all_causes(@logs, result)
+  claim is_recovery(@kept(), result) and has_all_causes(@kept(), result)
   claim every other: Cut {
-    if is_recovery(@logs, other) { is_within(other, result) }
+    if is_recovery(@kept(), other) { is_within(other, result) }
   }
 
   claim never panics
   claim terminates
 
-  // Starting over is always consistent, so the search has an answer.
-  prove is_recovery(@logs, List.filled(@logs.size, Size(0)))
+  // The start is always consistent, so the search has an answer.
+  prove is_recovery(@kept(), @start)
 
   @latest_cut((process, position) => @can_restore(process, position)) else never
 }
 
 // Whether a position is the start of that process's log, or is just after a checkpoint.
 pub fn History.can_restore(self, process: Size, position: Size) -> Bool {
-  claim result == (process < @logs.size and is_restorable(@logs[process], position))
+  claim result == is_restorable(@kept(), process, position)
   claim never panics
   claim terminates
 
   log = @logs.get(process) else return false
-  position == 0 or log.get(position - 1) is some(:checkpoint)
+  offset = position - @start[process]
+  offset == 0 or log.get(offset - 1) is some(:checkpoint)
 }
 
 // Returns the consistent cut where `holds(process, position)` is true of every process, and that's
@@ -35,34 +36,34 @@ pub fn History.can_restore(self, process: Size, position: Size) -> Bool {
 //
 // The condition is like that of earliest_cut.
 pub fn History.latest_cut(self, holds: pure fn(Size, Size) -> Bool) -> Cut? {
-  claim if result is some(cut) { is_answer(@logs, holds, cut) }
-  claim if result is some(cut) { has_all_causes(@logs, cut) } by {
-    if result is some(found) { consistent_means_all_causes(@logs, found) }
+  claim if result is some(cut) { is_answer(@kept(), holds, cut) }
+  claim if result is some(cut) { has_all_causes(@kept(), cut) } by {
+    if result is some(found) { consistent_means_all_causes(@kept(), found) }
   }
 
   claim every other: Cut {
-    if is_answer(@logs, holds, other) { result is some(cut) and is_within(other, cut) }
+    if is_answer(@kept(), holds, other) { result is some(cut) and is_within(other, cut) }
   }
 
   claim before ask(_, process, position) {
-    has_position(@logs, process, position) and ask(_, process, position) never called
+    has_position(@kept(), process, position) and ask(_, process, position) never called
   }
 
   // A position only moves back, and only when every answer has to be further back. `orphans` has
   // the receives of the sends that were undone on the way.
-  var cut: Cut = @logs.map(log => log.size), orphans = List<Event>()
-  for process, log in @logs {
-    invariant is_upper_bound(@logs, holds, cut, orphans)
+  var cut = @ends(), orphans = List<Event>()
+  for process in 0..@logs.size {
+    invariant is_upper_bound(@kept(), holds, cut, orphans)
     invariant every done in 0..process { holds(done, cut[done]) }
     invariant every ask(_, asked, position) returned _ {
       asked < process and position >= cut[asked]
     }
 
-    if not @retreat(edit cut, edit orphans, process, log.size, holds) { return none }
+    if not @retreat(edit cut, edit orphans, process, @end(process), holds) { return none }
   }
 
   while orphans.last() is some(receive) {
-    invariant is_upper_bound(@logs, holds, cut, orphans)
+    invariant is_upper_bound(@kept(), holds, cut, orphans)
     invariant every ask(_, asked, position) returned _ {
       asked < cut.size and position >= cut[asked]
     }
@@ -90,19 +91,19 @@ fn History.retreat(
   holds: pure fn(Size, Size) -> Bool,
 ) -> Bool {
   // This isn't a `proved require`, as the indexes have to be safe whatever the condition is.
-  require process < cut.size
+  require process < cut.size and cut.size == @logs.size
 
   // This mustn't mention the condition, or an importer's `must not panic` couldn't be proved.
-  proved require lists_orphans(@logs, cut, orphans)
+  proved require lists_orphans(@kept(), cut, orphans)
   claim if result {
-    lists_orphans(@logs, cut, orphans)
+    lists_orphans(@kept(), cut, orphans)
       and cut == (old cut).with_item_at(process, cut[process])
       and cut[process] <= most
       and holds(process, cut[process])
   }
 
   claim every other: Cut {
-    if is_answer(@logs, holds, other)
+    if is_answer(@kept(), holds, other)
         and is_short_of(other, old cut, old orphans)
         and other[process] <= most {
       result and is_short_of(other, cut, orphans)
@@ -110,9 +111,9 @@ fn History.retreat(
   }
 
   while cut[process] > most or not ask(holds, process, cut[process]) {
-    invariant lists_orphans(@logs, cut, orphans)
+    invariant lists_orphans(@kept(), cut, orphans)
     invariant every other: Cut {
-      if is_answer(@logs, holds, other)
+      if is_answer(@kept(), holds, other)
           and is_short_of(other, old cut, old orphans)
           and other[process] <= most {
         is_short_of(other, cut, orphans)
@@ -125,7 +126,7 @@ fn History.retreat(
 
     decreases cut[process]
 
-    if cut[process] == 0 { return false }
+    if cut[process] == @start[process] { return false }
     cut[process] -= 1
     if @link(Event { process, index: cut[process] }) is :sent_to(receive) { orphans.push(receive) }
   }
@@ -135,7 +136,7 @@ fn History.retreat(
 
 // Every answer is within the cut and leaves out the orphans, and no other receive lacks its send.
 spec fn is_upper_bound(
-  logs: [List<Entry>],
+  logs: Logs,
   holds: pure fn(Size, Size) -> Bool,
   cut: [Size],
   orphans: [Event],
@@ -146,7 +147,7 @@ spec fn is_upper_bound(
 }
 
 // Each receive in the cut has its send in the cut too, or is among the orphans.
-spec fn lists_orphans(logs: [List<Entry>], cut: [Size], orphans: [Event]) -> Bool {
+spec fn lists_orphans(logs: Logs, cut: [Size], orphans: [Event]) -> Bool {
   fits(logs, cut)
     and (every receive in orphans { has_event(logs, receive) })
     and every send: Event, receive: Event {

@@ -6,26 +6,28 @@ part of cuts
 type Link = unlinked | sent_to(Event) | received_from(Event)
 
 fn History.link(self, event: Event) -> Link {
-  proved require has_event(@logs, event)
+  proved require has_event(@kept(), event)
 
-  @links[event.process][event.index]
+  @links[event.process][event.index - @start[event.process]]
 }
 
 fn History.message_of(self, send: Event) -> Message {
-  proved require has_event(@logs, send) and @logs[send.process][send.index] is :send(_)
-  claim result.send == send and has_message(@logs, result)
+  proved require has_event(@kept(), send) and @entry(send) is :send(_)
+  claim result.send == send and has_message(@kept(), result)
 
-  :send(id) = @logs[send.process][send.index] else never
+  :send(id) = @entry(send) else never
   Message { id, send, receive: if @link(send) is :sent_to(receive) { receive } else { none } }
 }
 
-fn link_messages(logs: [List<Entry>]) -> List<List<Link>> fails Problem {
+fn link_messages(entries: [List<Entry>]) -> List<List<Link>> fails Problem {
+  spec logs = whole(entries)
+
   claim if succeeds { are_linked(logs, result) and are_matched(logs) }
   claim if fails problem { has_problem(logs, problem) }
 
-  senders = find_sends(logs)
-  var links = logs.map(log => List.filled(log.size, Link.unlinked))
-  for process, log in logs {
+  senders = find_sends(entries)
+  var links = entries.map(log => List.filled(log.size, Link.unlinked))
+  for process, log in entries {
     invariant are_linked_before(logs, links, process, 0)
 
     for index, entry in log {
@@ -46,7 +48,9 @@ fn link_messages(logs: [List<Entry>]) -> List<List<Link>> fails Problem {
   links
 }
 
-fn find_sends(logs: [List<Entry>]) -> Map<Text, Event> fails Problem {
+fn find_sends(entries: [List<Entry>]) -> Map<Text, Event> fails Problem {
+  spec logs = whole(entries)
+
   claim if succeeds {
     every id: Text, send: Event { sends(logs, send, id) == (result.get(id) == send) }
   }
@@ -54,7 +58,7 @@ fn find_sends(logs: [List<Entry>]) -> Map<Text, Event> fails Problem {
   claim if fails problem { has_problem(logs, problem) }
 
   var senders = Map<Text, Event>()
-  for process, log in logs {
+  for process, log in entries {
     for index, entry in log {
       invariant every id: Text, send: Event {
         (senders.get(id) == send) == (sends(logs, send, id) and is_before(send, process, index))
@@ -71,7 +75,7 @@ fn find_sends(logs: [List<Entry>]) -> Map<Text, Event> fails Problem {
 }
 
 // The links are exactly the messages of the logs, seen from both ends.
-spec fn are_linked(logs: [List<Entry>], links: [List<Link>]) -> Bool {
+spec fn are_linked(logs: Logs, links: [List<Link>]) -> Bool {
   have_same_shape(logs, links) and every send: Event, receive: Event {
     is_message(logs, send, receive) == has_link(logs, links, send, :sent_to(receive))
       and is_message(logs, send, receive) == has_link(logs, links, receive, :received_from(send))
@@ -79,12 +83,7 @@ spec fn are_linked(logs: [List<Entry>], links: [List<Link>]) -> Bool {
 }
 
 // The same, for the receives that come before logs[process][index], which all have a send.
-spec fn are_linked_before(
-  logs: [List<Entry>],
-  links: [List<Link>],
-  process: Int,
-  index: Int,
-) -> Bool {
+spec fn are_linked_before(logs: Logs, links: [List<Link>], process: Int, index: Int) -> Bool {
   have_same_shape(logs, links)
     and (every send: Event, receive: Event {
       is_done = is_message(logs, send, receive) and is_before(receive, process, index)
@@ -98,12 +97,13 @@ spec fn are_linked_before(
     }
 }
 
-spec fn have_same_shape(logs: [List<Entry>], links: [List<Link>]) -> Bool {
-  links.size == logs.size and every process, log in logs { links[process].size == log.size }
+spec fn have_same_shape(logs: Logs, links: [List<Link>]) -> Bool {
+  links.size == logs.count()
+    and every process, log in logs.entries { links[process].size == log.size }
 }
 
-spec fn has_link(logs: [List<Entry>], links: [List<Link>], event: Event, link: Link) -> Bool {
-  has_event(logs, event) and links[event.process][event.index] == link
+spec fn has_link(logs: Logs, links: [List<Link>], event: Event, link: Link) -> Bool {
+  has_event(logs, event) and links[event.process][event.index - logs.start[event.process]] == link
 }
 
 // Whether a pass over the logs, one after another, meets the event before logs[process][index].

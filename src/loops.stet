@@ -9,25 +9,25 @@ data Wait { send: Event, receive: Event }
 // the waits form a chain. There's a loop if the chain comes back to a process that's in it.
 fn History.find_loop(self) -> List<Message>? {
   claim if result is some(messages) {
-    is_loop(@logs, messages)
+    is_loop(@kept(), messages)
   } else {
-    any timeline: Timeline { is_timeline_of(@logs, timeline) }
+    any timeline: Timeline { is_timeline_of(@kept(), timeline) }
   }
 
   claim terminates
 
-  var replayed = List.filled(@logs.size, Size(0)), chain = List<Wait>()
+  var replayed = copy @start, chain = List<Wait>()
   var place_in_chain: List<Size?> = List.filled(@logs.size, none)
   spec var order: [Event] = []
   for first in 0..@logs.size {
-    invariant is_replay(@logs, replayed, order)
-    invariant chain.is_empty() and is_chain(@logs, replayed, chain, place_in_chain)
+    invariant is_replay(@kept(), replayed, order)
+    invariant chain.is_empty() and is_chain(@kept(), replayed, chain, place_in_chain)
 
-    while replayed[first] < @logs[first].size {
-      invariant is_replay(@logs, replayed, order)
-      invariant is_chain(@logs, replayed, chain, place_in_chain)
+    while replayed[first] < @end(first) {
+      invariant is_replay(@kept(), replayed, order)
+      invariant is_chain(@kept(), replayed, chain, place_in_chain)
       invariant chain.is_empty() or chain[0].receive.process == first
-      decreases (entries_after(@logs, replayed), place_in_chain.count(place => place is none))
+      decreases (entries_after(@kept(), replayed), place_in_chain.count(place => place is none))
 
       process = chain.last()?.send.process else first
       if place_in_chain[process] is some(place) { return @loop_of(chain[place..]) }
@@ -49,22 +49,22 @@ fn History.find_loop(self) -> List<Message>? {
   }
 
   // Every log has been replayed to its end.
-  prove is_timeline_of(@logs, Timeline { events: order })
+  prove is_timeline_of(@kept(), Timeline { events: order })
 
   none
 }
 
 // Each wait is caused by the next, so the messages come in the opposite order.
 fn History.loop_of(self, waits: [Wait]) -> List<Message> {
-  proved require is_ring(@logs, waits)
-  claim is_loop(@logs, result)
+  proved require is_ring(@kept(), waits)
+  claim is_loop(@kept(), result)
 
   last = waits.size - 1
   var messages = List<Message>()
   for at in 0..waits.size {
     // Spelling this out saves the prover a long search.
     invariant messages.size == at and every done, message in messages {
-      has_message(@logs, message)
+      has_message(@kept(), message)
         and message.send == waits[last - done].send
         and message.receive == waits[last - done].receive
     }
@@ -76,13 +76,15 @@ fn History.loop_of(self, waits: [Wait]) -> List<Message> {
 }
 
 // The order is a timeline of the events inside the cut.
-spec fn is_replay(logs: [List<Entry>], cut: [Size], order: [Event]) -> Bool {
+spec fn is_replay(logs: Logs, cut: [Size], order: [Event]) -> Bool {
   is_consistent_cut(logs, cut)
-    and (every event: Event { order.has(event) == includes(cut, event) })
+    and (every event: Event {
+      order.has(event) == (has_event(logs, event) and includes(cut, event))
+    })
     and has_causes_first(logs, order)
 }
 
-spec fn is_ring(logs: [List<Entry>], waits: [Wait]) -> Bool {
+spec fn is_ring(logs: Logs, waits: [Wait]) -> Bool {
   waits.size > 0
     and (every wait in waits { is_message(logs, wait.send, wait.receive) })
     and (every at in 1..waits.size { holds_up(waits[at], waits[at - 1]) })
@@ -93,8 +95,8 @@ spec fn holds_up(cause: Wait, wait: Wait) -> Bool {
   cause.receive.process == wait.send.process and cause.receive.index < wait.send.index
 }
 
-spec fn is_chain(logs: [List<Entry>], cut: [Size], chain: [Wait], places: [Size?]) -> Bool {
-  places.size == logs.size
+spec fn is_chain(logs: Logs, cut: [Size], chain: [Wait], places: [Size?]) -> Bool {
+  places.size == logs.count()
     and (every place, wait in chain {
       is_message(logs, wait.send, wait.receive)
         and not includes(cut, wait.send)
@@ -104,7 +106,7 @@ spec fn is_chain(logs: [List<Entry>], cut: [Size], chain: [Wait], places: [Size?
     and (every place in 1..chain.size {
       chain[place - 1].send.process == chain[place].receive.process
     })
-    and every process in 0..logs.size {
+    and every process in 0..logs.count() {
       if places[process] is some(place) {
         place < chain.size and chain[place].receive.process == process
       }

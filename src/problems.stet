@@ -50,7 +50,7 @@ Event is Shown {
 }
 
 // Whether the logs really have this problem, at the events that it names.
-pub spec fn has_problem(logs: [List<Entry>], problem: Problem) -> Bool {
+pub spec fn has_problem(logs: Logs, problem: Problem) -> Bool {
   match problem {
     :sent_twice(id, first, second) =>
       first != second and sends(logs, first, id) and sends(logs, second, id)
@@ -63,11 +63,11 @@ pub spec fn has_problem(logs: [List<Entry>], problem: Problem) -> Bool {
 }
 
 // Whether the cut really has this fault, with the numbers that it gives.
-pub spec fn has_fault(logs: [List<Entry>], cut: [Size], fault: BadCut) -> Bool {
+pub spec fn has_fault(logs: Logs, cut: [Size], fault: BadCut) -> Bool {
   match fault {
     :wrong_size(positions, log_count) =>
-      positions == cut.size and log_count == logs.size and positions != log_count
+      positions == cut.size and log_count == logs.count() and positions != log_count
     :past_the_end(process) =>
-      cut.size == logs.size and process < logs.size and cut[process] > logs[process].size
+      cut.size == logs.count() and process < logs.count() and cut[process] > logs.end(process)
   }
 }

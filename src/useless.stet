@@ -11,10 +11,10 @@ part of cuts
 
 // How far the sweep has got in one log. The process is moving if `settled < target`.
 data Progress {
-  settled: Size = 0,  // Together these make a consistent cut of stops.
-  scanned: Size = 0,  // The receives before this have had their senders pulled along.
-  target: Size = 0,   // If the process leaves `settled` at all, it has to get to this stop.
-  place: Size = 0,    // Where it is in `moving`, if it's moving.
+  settled: Size,    // Together these make a consistent cut of stops.
+  scanned: Size,    // The receives before this have had their senders pulled along.
+  target: Size,     // If the process leaves `settled` at all, it has to get to this stop.
+  place: Size = 0,  // Where it is in `moving`, if it's moving.
 }
 
 type Sweep {
@@ -32,7 +32,7 @@ type Sweep {
 // next. One that could be used if other processes took a checkpoint now isn't useless. They're in
 // order, log by log.
 pub fn History.useless_checkpoints(self) -> List<Event> {
-  claim every event: Event { result.has(event) == is_useless(@logs, event) }
+  claim every event: Event { result.has(event) == is_useless(@kept(), event) }
   claim every at in 1..result.size {
     is_before(result[at - 1], result[at].process, result[at].index)
   }
@@ -40,25 +40,28 @@ pub fn History.useless_checkpoints(self) -> List<Event> {
   claim never panics
   claim terminates
 
-  var sweep = Sweep { progress: List.filled(@logs.size, Progress {}) }
-  for process, log in @logs {
-    while sweep.progress[process].settled < log.size {
-      invariant sweep.is_valid(@logs)
-      invariant every done in 0..process { sweep.progress[done].settled == @logs[done].size }
-      decreases sweep.work_left(@logs)
+  var sweep = Sweep {
+    progress: @start.map(start => Progress { settled: start, scanned: start, target: start }),
+  }
 
-      if sweep.moving.is_empty() { sweep.start_moving(@logs, process) } else { sweep.step(self) }
+  for process in 0..@logs.size {
+    while sweep.progress[process].settled < @end(process) {
+      invariant sweep.is_valid(@kept())
+      invariant every done in 0..process { sweep.progress[done].settled == @end(done) }
+      decreases sweep.work_left(@kept())
+
+      if sweep.moving.is_empty() { sweep.start_moving(self, process) } else { sweep.step(self) }
     }
   }
 
-  proof settled_is_usable(sweep, @logs)
+  proof settled_is_usable(sweep, @kept())
 
   sweep.useless.sorted_by(event => (event.process, event.index))
 }
 
 // Scans one entry for the last group, or settles that group if it has none left.
 fn Sweep.step(edit self, history: History) {
-  spec logs = history.logs
+  spec logs = history.kept()
 
   proved require @is_valid(logs) and not @moving.is_empty()
   claim @is_valid(logs) and @has_advanced_from(old self, logs)
@@ -71,13 +74,13 @@ fn Sweep.step(edit self, history: History) {
       _ = @to_scan.pop()
     }
   } else {
-    @settle_last_group(history.logs)
+    @settle_last_group(history)
   }
 }
 
 // An entry counts as scanned only once the sender's target includes its send.
 fn Sweep.scan(edit self, history: History, process: Size) {
-  spec logs = history.logs
+  spec logs = history.kept()
 
   proved require @is_valid(logs) and @is_in_last_group(process)
   proved require @progress[process].scanned < @progress[process].target
@@ -88,24 +91,26 @@ fn Sweep.scan(edit self, history: History, process: Size) {
     prove @needs(logs, send)
 
     sender = @progress[send.process]
-    if sender.settled == sender.target { return @start_moving(history.logs, send.process) }
-    @merge_groups(history.logs, send)
-    if send.index >= sender.target { return @pass_checkpoint(history.logs, send) }
+    if sender.settled == sender.target { return @start_moving(history, send.process) }
+    @merge_groups(history, send)
+    if send.index >= sender.target { return @pass_checkpoint(history, send) }
   }
 
   @progress[process].scanned += 1
 }
 
 // Sends a process toward its next stop, in a group of its own.
-fn Sweep.start_moving(edit self, logs: [List<Entry>], process: Size) {
-  proved require @is_valid(logs) and process < logs.size and not @is_moving(process)
-  proved require @progress[process].settled < logs[process].size
+fn Sweep.start_moving(edit self, history: History, process: Size) {
+  spec logs = history.kept()
+
+  proved require @is_valid(logs) and process < logs.count() and not @is_moving(process)
+  proved require @progress[process].settled < logs.end(process)
   proved require @needs(logs, Event { process, index: @progress[process].settled })
   claim @is_valid(logs) and @has_advanced_from(old self, logs)
 
   proof settled_is_usable(self, logs)
 
-  @progress[process].target = next_stop(logs[process], @progress[process].target)
+  @progress[process].target = history.next_stop(process, @progress[process].target)
   @progress[process].place = @moving.size
   @group_starts.push(@moving.size)
   @moving.push(process)
@@ -113,7 +118,9 @@ fn Sweep.start_moving(edit self, logs: [List<Entry>], process: Size) {
 }
 
 // The last group pulls a sender that's already moving, so all from the sender's group on are one.
-fn Sweep.merge_groups(edit self, logs: [List<Entry>], send: Event) {
+fn Sweep.merge_groups(edit self, history: History, send: Event) {
+  spec logs = history.kept()
+
   proved require @is_valid(logs) and @is_moving(send.process) and @needs(logs, send)
   proved require send.index >= @progress[send.process].settled
   claim @is_valid(logs) and @is_in_last_group(send.process)
@@ -127,26 +134,30 @@ fn Sweep.merge_groups(edit self, logs: [List<Entry>], send: Event) {
 }
 
 // A process can't get to its target without a send that it makes later, so that target is useless.
-fn Sweep.pass_checkpoint(edit self, logs: [List<Entry>], send: Event) {
+fn Sweep.pass_checkpoint(edit self, history: History, send: Event) {
+  spec logs = history.kept()
+
   proved require @is_valid(logs) and @is_in_last_group(send.process) and @needs(logs, send)
   proved require has_event(logs, send) and send.index >= @progress[send.process].target
   claim @is_valid(logs) and @has_advanced_from(old self, logs)
 
   process = send.process
   @useless.push(Event { process, index: @progress[process].target - 1 })
-  @progress[process].target = next_stop(logs[process], @progress[process].target)
+  @progress[process].target = history.next_stop(process, @progress[process].target)
   @to_scan.push(process)
 }
 
 // The last group needs nothing more, so its members can all move to their targets together.
-fn Sweep.settle_last_group(edit self, logs: [List<Entry>]) {
+fn Sweep.settle_last_group(edit self, history: History) {
+  spec logs = history.kept()
+
   proved require @is_valid(logs) and not @moving.is_empty()
   proved require every process in @to_scan { not @is_in_last_group(process) }
   claim @is_valid(logs) and @has_advanced_from(old self, logs)
 
   start = @group_starts.pop() else never
   for place in start..@moving.size {
-    invariant @progress.size == logs.size
+    invariant @progress.size == logs.count()
     invariant every process, before in old @progress {
       @progress[process]
         == if before.settled < before.target and start <= before.place < place {
@@ -163,14 +174,14 @@ fn Sweep.settle_last_group(edit self, logs: [List<Entry>]) {
   @moving.truncate(start)
 }
 
-fn next_stop(log: [Entry], position: Size) -> Size {
-  proved require position < log.size
-  claim position < result <= log.size and is_stop(log, result)
-  claim every between in position + 1..result { not is_stop(log, between) }
+fn History.next_stop(self, process: Size, position: Size) -> Size {
+  proved require has_event(@kept(), Event { process, index: position })
+  claim position < result and is_stop(@kept(), process, result)
+  claim every between in position + 1..result { not is_stop(@kept(), process, between) }
 
-  for index in position..log.size {
-    if log[index] is :checkpoint { return index + 1 }
+  for index in position..@end(process) {
+    if @entry(Event { process, index }) is :checkpoint { return index + 1 }
   }
 
-  log.size
+  @end(process)
 }

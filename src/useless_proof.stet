@@ -2,19 +2,19 @@
 
 part of cuts
 
-spec fn Sweep.is_valid(self, logs: [List<Entry>]) -> Bool {
+spec fn Sweep.is_valid(self, logs: Logs) -> Bool {
   @is_well_formed(logs)
     and @has_true_pulls(logs)
     and @has_scanned_causes(logs)
     and @has_listed_useless(logs)
 }
 
-spec fn Sweep.is_well_formed(self, logs: [List<Entry>]) -> Bool {
-  @progress.size == logs.size
+spec fn Sweep.is_well_formed(self, logs: Logs) -> Bool {
+  @progress.size == logs.count()
     and (every process, state in @progress {
-      state.settled <= state.scanned <= state.target <= logs[process].size
-        and is_stop(logs[process], state.settled)
-        and is_stop(logs[process], state.target)
+      state.settled <= state.scanned <= state.target <= logs.end(process)
+        and is_stop(logs, process, state.settled)
+        and is_stop(logs, process, state.target)
         and (if @is_moving(process) {
           state.place < @moving.size and @moving[state.place] == process
         })
@@ -35,7 +35,7 @@ spec fn Sweep.is_well_formed(self, logs: [List<Entry>]) -> Bool {
 
 // In any cut that could be used, if a process has left its settled stop, then all that it pulls are
 // at their targets or beyond. This is why each checkpoint that's passed is useless.
-spec fn Sweep.has_true_pulls(self, logs: [List<Entry>]) -> Bool {
+spec fn Sweep.has_true_pulls(self, logs: Logs) -> Bool {
   every cut: Cut, from: Size, to: Size {
     if is_possible_recovery(logs, cut)
         and @pulls(from, to)
@@ -47,7 +47,7 @@ spec fn Sweep.has_true_pulls(self, logs: [List<Entry>]) -> Bool {
 
 // The send of each scanned receive is settled, or will be no later than the receive. This is why
 // each checkpoint that's settled on is usable.
-spec fn Sweep.has_scanned_causes(self, logs: [List<Entry>]) -> Bool {
+spec fn Sweep.has_scanned_causes(self, logs: Logs) -> Bool {
   every send: Event, receive: Event {
     if is_message(logs, send, receive) and receive.index < @progress[receive.process].scanned {
       send.index < @progress[send.process].settled
@@ -58,7 +58,7 @@ spec fn Sweep.has_scanned_causes(self, logs: [List<Entry>]) -> Bool {
   }
 }
 
-spec fn Sweep.has_listed_useless(self, logs: [List<Entry>]) -> Bool {
+spec fn Sweep.has_listed_useless(self, logs: Logs) -> Bool {
   (every later, event in @useless {
     every earlier in 0..later { @useless[earlier] != event }
   })
@@ -84,7 +84,7 @@ spec fn Sweep.pulls(self, from: Int, to: Int) -> Bool {
 }
 
 // No moving process can leave its settled stop without this event.
-spec fn Sweep.needs(self, logs: [List<Entry>], event: Event) -> Bool {
+spec fn Sweep.needs(self, logs: Logs, event: Event) -> Bool {
   every cut: Cut, process: Size {
     if is_possible_recovery(logs, cut)
         and @is_moving(process)
@@ -94,20 +94,20 @@ spec fn Sweep.needs(self, logs: [List<Entry>], event: Event) -> Bool {
   }
 }
 
-spec fn Sweep.has_advanced_from(self, before: Sweep, logs: [List<Entry>]) -> Bool {
+spec fn Sweep.has_advanced_from(self, before: Sweep, logs: Logs) -> Bool {
   @work_left(logs) < before.work_left(logs)
     and every process, state in @progress { state.settled >= before.progress[process].settled }
 }
 
 // Moving a target pays for the two pushes that may come with it.
-spec fn Sweep.work_left(self, logs: [List<Entry>]) -> Int {
-  4 * logs.sum(log => log.size)
+spec fn Sweep.work_left(self, logs: Logs) -> Int {
+  4 * logs.total()
     - @progress.sum(state => 3 * state.target + state.scanned)
     + @moving.size
     + @to_scan.size
 }
 
-proof fn settled_is_usable(sweep: Sweep, logs: [List<Entry>]) {
+proof fn settled_is_usable(sweep: Sweep, logs: Logs) {
   require sweep.is_valid(logs)
   claim every event: Event {
     if is_useless(logs, event) { event.index + 1 != sweep.progress[event.process].settled }

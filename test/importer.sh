@@ -40,6 +40,7 @@ import local/cuts { History }
 
 fn main() {
   history = History.new([[:send("a"), :checkpoint], [:receive("a"), :checkpoint]])
+  Console.print("{history.ends()}")
   Console.print("{history.rollback_line()}")
   Console.print("{history.useless_checkpoints()}")
   Console.print("{history.earliest_cut((process, position) => process == 0 or position > 0) else []}")
@@ -60,6 +61,7 @@ done
 stet release
 out/main > printed.txt
 diff - printed.txt <<'END'
+[2, 2]
 [2, 2]
 []
 [1, 1]

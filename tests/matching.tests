@@ -11,6 +11,11 @@ test "logs are kept as they were given" {
   expect History.new(logs).logs == logs
 }
 
+test "whole logs start at 0, and end at their sizes" {
+  history = History.new(parse("!a # | | ?a"))
+  expect history.start == [0, 0, 0] and history.ends() == [2, 0, 1]
+}
+
 test "there may be no processes" { expect History.new([]).logs.is_empty() }
 
 test "a message may be lost, overtaken or sent to its own sender" {
