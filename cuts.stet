@@ -7,7 +7,7 @@ pub module
 must not panic
 must terminate
 
-part src/crossing, src/earliest, src/latest, src/links, src/loops, src/problems
+part src/adding, src/crossing, src/earliest, src/latest, src/links, src/loops, src/problems
 part src/useless, src/causes_proof, src/useless_proof
 
 // One line of a process's log. A send and a receive with the same id are the two ends of a message.
@@ -28,9 +28,10 @@ pub type History {
   // The entries from the start on, so an event is at logs[process][index - start[process]].
   pub readonly logs: List<List<Entry>>,
   links: List<List<Link>>,
+  messages: Map<Text, Ends>,
 }
   claim @start.size == @logs.size
-  claim has_room(@kept()) and are_linked(@kept(), @links)
+  claim has_room(@kept()) and are_linked(@kept(), @start, @links)
 
 // Accepts the logs if they could have happened. A message needn't have been received yet.
 pub fn History.new(take logs: List<List<Entry>>) -> History fails Problem {
@@ -47,10 +48,9 @@ pub fn History.new(take logs: List<List<Entry>>) -> History fails Problem {
 
   proof timeline_means_no_loop(given)
 
-  links = link_messages(logs)
-  history = History { start: List.filled(logs.size, Size(0)), logs, links }
-  if history.find_loop() is some(messages) { fail :causal_loop(messages) }
-  history
+  Addition { from, entries, links, messages, .. } =
+    Addition.checked(Map(), List.filled(logs.size, Size(0)), logs, proof_only(given))
+  History { start: from, logs: entries, links, messages }
 }
 
 // Returns the position at the end of each log.

@@ -5,6 +5,9 @@ part of cuts
 // Where the other end of an entry's message is. A send that nobody has received is unlinked.
 type Link = unlinked | sent_to(Event) | received_from(Event)
 
+// A message without its id.
+data Ends { send: Event, receive: Event? }
+
 fn History.link(self, event: Event) -> Link {
   proved require has_event(@kept(), event)
 
@@ -19,91 +22,98 @@ fn History.message_of(self, send: Event) -> Message {
   Message { id, send, receive: if @link(send) is :sent_to(receive) { receive } else { none } }
 }
 
-fn link_messages(entries: [List<Entry>]) -> List<List<Link>> fails Problem {
-  spec logs = whole(entries)
-
-  claim if succeeds { are_linked(logs, result) and are_matched(logs) }
+// Returns the messages that the entries send or receive. They follow the cut `from`, and `known`
+// has the messages before that.
+fn match_messages(
+  known: Map<Text, Ends>,
+  from: [Size],
+  entries: [List<Entry>],
+  logs: ProofOnly<Logs>,
+) -> Map<Text, Ends> fails Problem {
   claim if fails problem { has_problem(logs, problem) }
 
-  senders = find_sends(entries)
-  var links = entries.map(log => List.filled(log.size, Link.unlinked))
+  var found = find_sends(known, from, entries, logs)
   for process, log in entries {
-    invariant are_linked_before(logs, links, process, 0)
-
-    for index, entry in log {
-      invariant are_linked_before(logs, links, process, index)
-
+    for offset, entry in log {
       :receive(id) = entry else continue
-      receive = Event { process, index }
-      send = senders.get(id) else fail :never_sent(id, receive)
-      if links[send.process][send.index] is :sent_to(first) {
-        fail :received_twice(id, first, receive)
-      }
-
-      links[send.process][send.index] = :sent_to(receive)
-      links[process][index] = :received_from(send)
+      receive = Event { process, index: from[process] + offset }
+      edit ends =
+        found.get_or_insert_by(id, () => known.get(id) else fail Problem.never_sent(id, receive))
+      if ends.receive is some(first) { fail :received_twice(id, first, receive) }
+      ends.receive = receive
     }
   }
 
-  links
+  found
 }
 
-fn find_sends(entries: [List<Entry>]) -> Map<Text, Event> fails Problem {
-  spec logs = whole(entries)
-
-  claim if succeeds {
-    every id: Text, send: Event { sends(logs, send, id) == (result.get(id) == send) }
-  }
-
+fn find_sends(
+  known: Map<Text, Ends>,
+  from: [Size],
+  entries: [List<Entry>],
+  logs: ProofOnly<Logs>,
+) -> Map<Text, Ends> fails Problem {
   claim if fails problem { has_problem(logs, problem) }
 
-  var senders = Map<Text, Event>()
+  var found = Map<Text, Ends>()
   for process, log in entries {
-    for index, entry in log {
-      invariant every id: Text, send: Event {
-        (senders.get(id) == send) == (sends(logs, send, id) and is_before(send, process, index))
-      }
-
+    for offset, entry in log {
       :send(id) = entry else continue
-      send = Event { process, index }
-      if senders.get(id) is some(first) { fail :sent_twice(id, first, send) }
-      senders[id] = send
-    }
-  }
-
-  senders
-}
-
-// The links are exactly the messages of the logs, seen from both ends.
-spec fn are_linked(logs: Logs, links: [List<Link>]) -> Bool {
-  have_same_shape(logs, links) and every send: Event, receive: Event {
-    is_message(logs, send, receive) == has_link(logs, links, send, :sent_to(receive))
-      and is_message(logs, send, receive) == has_link(logs, links, receive, :received_from(send))
-  }
-}
-
-// The same, for the receives that come before logs[process][index], which all have a send.
-spec fn are_linked_before(logs: Logs, links: [List<Link>], process: Int, index: Int) -> Bool {
-  have_same_shape(logs, links)
-    and (every send: Event, receive: Event {
-      is_done = is_message(logs, send, receive) and is_before(receive, process, index)
-      is_done == has_link(logs, links, send, :sent_to(receive))
-        and is_done == has_link(logs, links, receive, :received_from(send))
-    })
-    and every id: Text, receive: Event {
-      if receives(logs, receive, id) and is_before(receive, process, index) {
-        links[receive.process][receive.index] is :received_from(send) and sends(logs, send, id)
+      send = Event { process, index: from[process] + offset }
+      if (found.get(id) else known.get(id)) is some(first) {
+        fail :sent_twice(id, first.send, send)
       }
+
+      found[id] = Ends { send, receive: none }
     }
+  }
+
+  found
 }
 
-spec fn have_same_shape(logs: Logs, links: [List<Link>]) -> Bool {
-  links.size == logs.count()
-    and every process, log in logs.entries { links[process].size == log.size }
+// Extends the links to cover the entries, which follow the cut `from`, and links these messages.
+fn link_messages(
+  edit links: List<List<Link>>,
+  from: [Size],
+  entries: [List<Entry>],
+  messages: Map<Text, Ends>,
+  logs: ProofOnly<Logs>,
+) {
+  claim are_linked(logs, from, links)
+
+  for process, log in entries { links[process].grow_to(log.size, :unlinked) }
+
+  for _, ends in messages {
+    send = ends.send
+    receive = ends.receive else continue
+    links[receive.process][receive.index - from[receive.process]] = :received_from(send)
+    if not send.is_in(from) {
+      links[send.process][send.index - from[send.process]] = :sent_to(receive)
+    }
+  }
 }
 
-spec fn has_link(logs: Logs, links: [List<Link>], event: Event, link: Link) -> Bool {
-  has_event(logs, event) and links[event.process][event.index - logs.start[event.process]] == link
+// The links are exactly the messages of the logs, seen from each end that's after the cut `from`.
+spec fn are_linked(logs: Logs, from: [Size], links: [List<Link>]) -> Bool {
+  has_shape(logs, from, links) and every send: Event, receive: Event {
+    has_link(from, links, send, :sent_to(receive))
+        == (is_message(logs, send, receive) and not includes(from, send))
+      and has_link(from, links, receive, :received_from(send))
+        == (is_message(logs, send, receive) and not includes(from, receive))
+  }
+}
+
+spec fn has_shape(logs: Logs, from: [Size], links: [List<Link>]) -> Bool {
+  fits(logs, from)
+    and links.size == logs.count()
+    and every process, row in links { from[process] + row.size == logs.end(process) }
+}
+
+spec fn has_link(from: [Size], links: [List<Link>], event: Event, link: Link) -> Bool {
+  event.process < from.size
+    and event.process < links.size
+    and 0 <= event.index - from[event.process] < links[event.process].size
+    and links[event.process][event.index - from[event.process]] == link
 }
 
 // Whether a pass over the logs, one after another, meets the event before logs[process][index].

@@ -1,4 +1,4 @@
-// Looks for a causal loop, by replaying the logs.
+// Looks for a causal loop, by replaying the entries that are being added.
 
 part of cuts
 
@@ -7,33 +7,34 @@ data Wait { send: Event, receive: Event }
 
 // Replays each log in turn. When a receive has to wait, the replay switches to the sender's log, so
 // the waits form a chain. There's a loop if the chain comes back to a process that's in it.
-fn History.find_loop(self) -> List<Message>? {
+fn Addition.find_loop(self) -> List<Message>? {
   claim if result is some(messages) {
-    is_loop(@kept(), messages)
+    is_loop(@grown, messages)
   } else {
-    any timeline: Timeline { is_timeline_of(@kept(), timeline) }
+    any timeline: Timeline { is_timeline_of(@grown, timeline) }
   }
 
   claim terminates
 
-  var replayed = copy @start, chain = List<Wait>()
-  var place_in_chain: List<Size?> = List.filled(@logs.size, none)
+  var replayed = copy @from, chain = List<Wait>()
+  var place_in_chain: List<Size?> = List.filled(@entries.size, none)
   spec var order: [Event] = []
-  for first in 0..@logs.size {
-    invariant is_replay(@kept(), replayed, order)
-    invariant chain.is_empty() and is_chain(@kept(), replayed, chain, place_in_chain)
+  for first in 0..@entries.size {
+    invariant is_replay(@grown, replayed, order)
+    invariant chain.is_empty() and is_chain(@grown, replayed, chain, place_in_chain)
 
-    while replayed[first] < @end(first) {
-      invariant is_replay(@kept(), replayed, order)
-      invariant is_chain(@kept(), replayed, chain, place_in_chain)
+    while replayed[first] < @from[first] + @entries[first].size {
+      invariant is_replay(@grown, replayed, order)
+      invariant is_chain(@grown, replayed, chain, place_in_chain)
       invariant chain.is_empty() or chain[0].receive.process == first
-      decreases (entries_after(@kept(), replayed), place_in_chain.count(place => place is none))
+      decreases (entries_after(@grown, replayed), place_in_chain.count(place => place is none))
 
       process = chain.last()?.send.process else first
       if place_in_chain[process] is some(place) { return @loop_of(chain[place..]) }
 
       next = Event { process, index: replayed[process] }
-      if @link(next) is :received_from(send) and not send.is_in(replayed) {
+      link = @links[process][next.index - @from[process]]
+      if link is :received_from(send) and not send.is_in(replayed) {
         place_in_chain[process] = chain.size
         chain.push(Wait { send, receive: next })
         continue
@@ -49,27 +50,29 @@ fn History.find_loop(self) -> List<Message>? {
   }
 
   // Every log has been replayed to its end.
-  prove is_timeline_of(@kept(), Timeline { events: order })
+  prove is_timeline_of(@grown, Timeline { events: order })
 
   none
 }
 
 // Each wait is caused by the next, so the messages come in the opposite order.
-fn History.loop_of(self, waits: [Wait]) -> List<Message> {
-  proved require is_ring(@kept(), waits)
-  claim is_loop(@kept(), result)
+fn Addition.loop_of(self, waits: [Wait]) -> List<Message> {
+  proved require is_ring(@grown, waits)
+  claim is_loop(@grown, result)
 
   last = waits.size - 1
   var messages = List<Message>()
   for at in 0..waits.size {
     // Spelling this out saves the prover a long search.
     invariant messages.size == at and every done, message in messages {
-      has_message(@kept(), message)
+      has_message(@grown, message)
         and message.send == waits[last - done].send
         and message.receive == waits[last - done].receive
     }
 
-    messages.push(@message_of(waits[last - at].send))
+    Wait { send, receive } = waits[last - at]
+    :receive(id) = @entries[receive.process][receive.index - @from[receive.process]] else never
+    messages.push(Message { id, send, receive })
   }
 
   messages

@@ -39,7 +39,8 @@ must terminate
 import local/cuts { History }
 
 fn main() {
-  history = History.new([[:send("a"), :checkpoint], [:receive("a"), :checkpoint]])
+  var history = History.new([[:send("a"), :checkpoint]])
+  history.add([[], [:receive("a"), :checkpoint]])
   Console.print("{history.ends()}")
   Console.print("{history.rollback_line()}")
   Console.print("{history.useless_checkpoints()}")

@@ -1,5 +1,5 @@
 // A slow model, written from the spec's words. It calls none of the package's functions.
-import cuts { Cut, Entry, Event, Message }
+import cuts { Cut, Entry, Event, Message, Problem }
 
 pub fn events(logs: [List<Entry>]) -> List<Event> {
   var found = List<Event>()
@@ -156,4 +156,30 @@ pub fn useless_checkpoints(logs: [List<Entry>]) -> List<Event> {
     logs[event.process][event.index] is :checkpoint
       and not usable.any(cut => cut[event.process] == event.index + 1)
   })
+}
+
+// Missing lists add nothing, and extra ones are processes that join.
+pub fn grown(logs: [List<Entry>], more: [List<Entry>]) -> List<List<Entry>> {
+  var all = copy logs
+  for process, entries in more {
+    if process == all.size { all.push([]) }
+    all[process].extend(entries)
+  }
+
+  all
+}
+
+// Whether the logs really have this problem, at the entries that it names.
+pub fn has_problem(logs: [List<Entry>], problem: Problem) -> Bool {
+  match problem {
+    :sent_twice(id, first, second) => first != second
+      and [first, second].all(event => logs[event.process][event.index] == :send(id))
+    :received_twice(id, first, second) => first != second
+      and [first, second].all(event => logs[event.process][event.index] == :receive(id))
+    :never_sent(id, event) =>
+      logs[event.process][event.index] == :receive(id) and not logs.any(log => log.has(:send(id)))
+    :causal_loop(shown) => not shown.is_empty() and every place, message in shown {
+      messages(logs).has(message) and leads_to(message, shown[(place + 1) % shown.size])
+    }
+  }
 }

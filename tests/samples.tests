@@ -44,6 +44,23 @@ pub fn random_run(seed: Int, processes: Size, steps: Size) -> List<List<Entry>> 
 // Few enough events that the model can try every cut.
 pub fn small_run(seed: Int) -> List<List<Entry>> { random_run(seed, 1 + seed % 4, seed % 23) }
 
+// The entries of each log that come after those of the earlier logs.
+pub fn added_since(earlier: [List<Entry>], logs: [List<Entry>]) -> List<List<Entry>> {
+  List.filled_by(logs.size, process => copy logs[process][earlier[process].size..])
+}
+
+// A few entries for a few logs, with so few ids that they're often repeated or never sent.
+pub fn random_entries(edit rng: random.Rng) -> List<List<Entry>> {
+  List.filled_by(rng.below(4), _ => List.filled_by(rng.below(3), _ => {
+    id = "m{rng.below(6)}"
+    match rng.below(3) {
+      0 => Entry.checkpoint
+      1 => Entry.send(id)
+      else => Entry.receive(id)
+    }
+  }))
+}
+
 // A condition that comes and goes, as a flag for each position of each log.
 pub fn random_flags(seed: Int, logs: [List<Entry>]) -> List<List<Bool>> {
   var rng = random.new(u64(seed) + 1_000_000)

@@ -1,0 +1,78 @@
+// Adds entries to a history. They're checked on their own first, so a refusal has nothing to undo,
+// and no step visits the entries that were already there.
+
+part of cuts
+
+// New entries for every log, with their messages matched and linked.
+type Addition {
+  from: Cut,  // Where each log ended before.
+  entries: List<List<Entry>>,
+  messages: Map<Text, Ends>,  // Those that the new entries send or receive.
+  links: List<List<Link>>,
+  grown: ProofOnly<Logs>,
+}
+  claim is_tail(@grown, @from, @entries) and are_matched(@grown)
+  claim are_linked(@grown, @from, @links)
+
+// Adds a list of entries to the end of each log, if the grown logs could have happened. Missing
+// lists add nothing, and extra ones are processes that join, from position 0.
+pub fn History.add(edit self, take more: List<List<Entry>>) fails Problem {
+  spec logs = grown((old self).kept(), old more)
+
+  claim succeeds == could_have_happened(logs)
+  claim if succeeds { @kept() == logs }
+  claim if fails problem { has_problem(logs, problem) }
+  claim if fails { identical(self, old self) }
+  claim never panics
+  claim terminates
+
+  proof timeline_means_no_loop(logs)
+
+  count = max(@logs.size, more.size)
+  var from = @ends()
+  from.grow_to(count, 0)
+  more.grow_to(count, [])
+  addition = Addition.checked(@messages, from, more, proof_only(logs))
+
+  @start.grow_to(count, 0)
+  @logs.grow_to(count, [])
+  for process, entries in take addition.entries { @logs[process].append(entries) }
+
+  @links.grow_to(count, [])
+  link_messages(edit @links, @start, @logs, addition.messages, proof_only(logs))
+  for id, ends in take addition.messages { @messages.put(id, ends) }
+}
+
+// Accepts entries that could follow the cut `from`, given the messages that are known before it.
+fn Addition.checked(
+  known: Map<Text, Ends>,
+  take from: Cut,
+  take entries: List<List<Entry>>,
+  logs: ProofOnly<Logs>,
+) -> Addition fails Problem {
+  messages = match_messages(known, from, entries, logs)
+  var links = List.filled(entries.size, List<Link>())
+  link_messages(edit links, from, entries, messages, logs)
+
+  // No earlier entry waits for a new one, so a loop can only be among the new ones.
+  addition = Addition { from, entries, messages, links, grown: logs }
+  if addition.find_loop() is some(shown) { fail :causal_loop(shown) }
+  addition
+}
+
+// The entries are those of the logs from this cut on.
+pub spec fn is_tail(logs: Logs, from: [Size], entries: [List<Entry>]) -> Bool {
+  fits(logs, from) and entries.size == logs.count() and every process, log in logs.entries {
+    entries[process] == log[from[process] - logs.start[process]..]
+  }
+}
+
+pub spec fn grown(logs: Logs, more: [List<Entry>]) -> Logs {
+  processes = range_list(0, max(logs.count(), more.size))
+  Logs {
+    start: processes.map(process => logs.start.get(process) else 0),
+    entries: processes.map(
+      process => (logs.entries.get(process) else []) + (more.get(process) else [])
+    ),
+  }
+}
