@@ -8,7 +8,7 @@ must not panic
 must terminate
 
 part src/adding, src/crossing, src/earliest, src/latest, src/links, src/loops, src/problems
-part src/useless, src/causes_proof, src/useless_proof
+part src/trimming, src/useless, src/causes_proof, src/useless_proof
 
 // One line of a process's log. A send and a receive with the same id are the two ends of a message.
 pub type Entry = local | checkpoint | send(Text) | receive(Text)
@@ -19,12 +19,18 @@ pub data Event { process: Size, index: Size }
 // The receive is none if no log has one.
 pub data Message { id: Text, send: Event, receive: Event? }
 
+// A message that's in flight across the start of a history.
+pub data Carried { id: Text, send: Event }
+
 // How many entries of each log are inside the cut, counting from the log's true beginning.
 pub type Cut = List<Size>
 
 // A log for each process, in which every receive has been matched with its send.
 pub type History {
+  // Where the kept entries begin, which is 0 in every log until a trim.
   pub readonly start: Cut,
+  // In the order of their sends, log by log.
+  pub readonly carried: List<Carried>,
   // The entries from the start on, so an event is at logs[process][index - start[process]].
   pub readonly logs: List<List<Entry>>,
   links: List<List<Link>>,
@@ -50,7 +56,7 @@ pub fn History.new(take logs: List<List<Entry>>) -> History fails Problem {
 
   Addition { from, entries, links, messages, .. } =
     Addition.checked(Map(), List.filled(logs.size, Size(0)), logs, proof_only(given))
-  History { start: from, logs: entries, links, messages }
+  History { start: from, carried: [], logs: entries, links, messages }
 }
 
 // Returns the position at the end of each log.
@@ -88,8 +94,9 @@ fn ask(holds: pure fn(Size, Size) -> Bool, process: Size, position: Size) -> Boo
 
 // The claims are written in terms of these definitions, which are never compiled.
 
-// The entries of each log from its start on.
-pub spec data Logs { start: Cut, entries: List<List<Entry>> } where start.size == entries.size
+// The entries of each log from its start on, and the messages that are carried across that start.
+pub spec data Logs { start: Cut, carried: List<Carried>, entries: List<List<Entry>> }
+  where start.size == entries.size
 
 pub spec fn Logs.count(self) -> Int { @entries.size }
 
@@ -105,10 +112,10 @@ pub spec fn Logs.entry(self, event: Event) -> Entry {
   @entries[event.process][event.index - @start[event.process]]
 }
 
-pub spec fn History.kept(self) -> Logs { Logs { start: @start, entries: @logs } }
+pub spec fn History.kept(self) -> Logs { Logs { start: @start, carried: @carried, entries: @logs } }
 
 pub spec fn whole(entries: [List<Entry>]) -> Logs {
-  Logs { start: entries.map(_ => Size(0)), entries }
+  Logs { start: entries.map(_ => Size(0)), carried: [], entries }
 }
 
 // Every position is a Size.
@@ -126,7 +133,8 @@ pub spec fn has_position(logs: Logs, process: Int, position: Int) -> Bool {
 }
 
 pub spec fn sends(logs: Logs, event: Event, id: Text) -> Bool {
-  has_event(logs, event) and logs.entry(event) == :send(id)
+  (has_event(logs, event) and logs.entry(event) == :send(id))
+    or (includes(logs.start, event) and logs.carried.has(Carried { id, send: event }))
 }
 
 pub spec fn receives(logs: Logs, event: Event, id: Text) -> Bool {
@@ -135,7 +143,7 @@ pub spec fn receives(logs: Logs, event: Event, id: Text) -> Bool {
 
 // Whether two events are the ends of one message.
 pub spec fn is_message(logs: Logs, send: Event, receive: Event) -> Bool {
-  has_event(logs, send) and logs.entry(send) is :send(id) and receives(logs, receive, id)
+  has_event(logs, receive) and logs.entry(receive) is :receive(id) and sends(logs, send, id)
 }
 
 // The cause is earlier in the same log, or sends what the effect receives.
@@ -208,7 +216,7 @@ pub spec fn could_have_happened(logs: Logs) -> Bool {
   are_matched(logs) and any timeline: Timeline { is_timeline_of(logs, timeline) }
 }
 
-// The cut has a position in every log.
+// The cut has a position in every log, from its start to its end.
 pub spec fn fits(logs: Logs, cut: [Size]) -> Bool {
   cut.size == logs.count()
     and every process, position in cut { has_position(logs, process, position) }

@@ -71,6 +71,7 @@ pub spec fn grown(logs: Logs, more: [List<Entry>]) -> Logs {
   processes = range_list(0, max(logs.count(), more.size))
   Logs {
     start: processes.map(process => logs.start.get(process) else 0),
+    carried: logs.carried,
     entries: processes.map(
       process => (logs.entries.get(process) else []) + (more.get(process) else [])
     ),

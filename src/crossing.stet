@@ -28,7 +28,7 @@ pub fn History.is_consistent(self, cut: [Size]) -> Bool fails BadCut {
 }
 
 // Returns the messages that are sent inside the cut, and received after it or never. They're in the
-// order of their sends, log by log. The cut needn't be consistent.
+// order of their sends, log by log, and may be carried ones. The cut needn't be consistent.
 pub fn History.in_flight(self, cut: [Size]) -> List<Message> fails BadCut {
   claim fails == not fits(@kept(), cut)
   claim if fails fault { has_fault(@kept(), cut, fault) }
@@ -41,9 +41,16 @@ pub fn History.in_flight(self, cut: [Size]) -> List<Message> fails BadCut {
   claim terminates
 
   @check_fit(cut)
-  var messages = List<Message>()
+  var messages = List<Message>(), next_carried: Size = 0
   for process, position in cut {
     invariant lists_in_flight_before(@kept(), cut, messages, process, 0)
+
+    while @carried.get(next_carried) is some(carried) and carried.send.process == process {
+      next_carried += 1
+      ends = @messages.get(carried.id) else never
+      if ends.receive is some(receive) and receive.is_in(cut) { continue }
+      messages.push(Message { id: carried.id, send: carried.send, receive: ends.receive })
+    }
 
     for index in @start[process]..position {
       invariant lists_in_flight_before(@kept(), cut, messages, process, index)
@@ -64,6 +71,7 @@ fn History.check_fit(self, cut: [Size]) fails BadCut {
 
   if cut.size != @logs.size { fail :wrong_size(cut.size, @logs.size) }
   for process, position in cut {
+    if position < @start[process] { fail :before_the_start(process, @start[process]) }
     if position > @end(process) { fail :past_the_end(process) }
   }
 }

@@ -26,14 +26,17 @@ Problem is Shown {
 
 // The cut isn't one of this history.
 pub type BadCut =
-  | wrong_size(Size, Size)  // The numbers of positions and of logs.
-  | past_the_end(Size)      // The process whose position is too large.
+  | wrong_size(Size, Size)        // The numbers of positions and of logs.
+  | past_the_end(Size)            // The process whose position is too large.
+  | before_the_start(Size, Size)  // The process whose position is too small, and where it starts.
 
 BadCut is Shown {
   fn text(self) -> Text {
     match self {
       :wrong_size(positions, logs) => "the cut has {positions.with_noun("position", "positions")} for {logs.with_noun("log", "logs")}"
       :past_the_end(process) => "the cut is past the end of log {process}"
+      :before_the_start(process, start) =>
+        "the cut is before the start of log {process}, which is at {start}"
     }
   }
 }
@@ -69,5 +72,9 @@ pub spec fn has_fault(logs: Logs, cut: [Size], fault: BadCut) -> Bool {
       positions == cut.size and log_count == logs.count() and positions != log_count
     :past_the_end(process) =>
       cut.size == logs.count() and process < logs.count() and cut[process] > logs.end(process)
+    :before_the_start(process, start) => cut.size == logs.count()
+      and process < logs.count()
+      and cut[process] < start
+      and start == logs.start[process]
   }
 }

@@ -51,6 +51,8 @@ fn main() {
   Console.print("{history.in_flight([1, 0])}")
   _ = history.in_flight([3, 0]) catch fault { Console.print("{fault}") }
   _ = History.new([[:receive("a")]]) catch problem { Console.print("{problem}") }
+  history.trim()
+  Console.print("{history.start}")
 }
 END
 
@@ -72,4 +74,5 @@ true
 [a is sent at entry 0 of log 0 and received at entry 0 of log 1]
 the cut is past the end of log 0
 message a is received at entry 0 of log 0, but no log sends it
+[2, 2]
 END
