@@ -8,7 +8,7 @@ must not panic
 must terminate
 
 part src/adding, src/crossing, src/earliest, src/latest, src/links, src/loops, src/problems
-part src/trimming, src/useless, src/causes_proof, src/useless_proof
+part src/resuming, src/trimming, src/useless, src/causes_proof, src/useless_proof
 
 // One line of a process's log. A send and a receive with the same id are the two ends of a message.
 pub type Entry = local | checkpoint | send(Text) | receive(Text)
@@ -213,7 +213,7 @@ pub spec fn has_causes_first(logs: Logs, events: [Event]) -> Bool {
 }
 
 pub spec fn could_have_happened(logs: Logs) -> Bool {
-  are_matched(logs) and any timeline: Timeline { is_timeline_of(logs, timeline) }
+  has_room(logs) and are_matched(logs) and any timeline: Timeline { is_timeline_of(logs, timeline) }
 }
 
 // The cut has a position in every log, from its start to its end.

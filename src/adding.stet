@@ -50,6 +50,10 @@ fn Addition.checked(
   take entries: List<List<Entry>>,
   logs: ProofOnly<Logs>,
 ) -> Addition fails Problem {
+  for process, log in entries {
+    if from[process] + log.size > Size.largest() { fail :too_long(process) }
+  }
+
   messages = match_messages(known, from, entries, logs)
   var links = List.filled(entries.size, List<Link>())
   link_messages(edit links, from, entries, messages, logs)

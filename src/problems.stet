@@ -1,4 +1,4 @@
-// Why logs or a cut are refused.
+// Why logs, a cut or a start are refused.
 
 part of cuts
 
@@ -8,6 +8,8 @@ pub type Problem =
   | never_sent(Text, Event)
   // Each message is received before the next is sent, and the last before the first is sent.
   | causal_loop(List<Message>)
+  // This process's log would end past the largest Size, which takes a resumed start that's near it.
+  | too_long(Size)
 
 Problem is Shown {
   fn text(self) -> Text {
@@ -20,6 +22,7 @@ Problem is Shown {
         steps = messages.map(message => "{message}").join(", and then ")
         "messages form a causal loop: {steps}, which is before the first send"
       }
+      :too_long(process) => "log {process} would end past position {Size.largest()}"
     }
   }
 }
@@ -37,6 +40,26 @@ BadCut is Shown {
       :past_the_end(process) => "the cut is past the end of log {process}"
       :before_the_start(process, start) =>
         "the cut is before the start of log {process}, which is at {start}"
+    }
+  }
+}
+
+// A history can't be resumed from this start and these carried messages.
+pub type BadStart =
+  | wrong_size(Size, Size)  // The numbers of positions and of logs.
+  | not_inside(Carried)
+  | same_id(Text, Event, Event)
+  | same_send(Event, Text, Text)
+
+BadStart is Shown {
+  fn text(self) -> Text {
+    match self {
+      :wrong_size(positions, logs) => "the start has {positions.with_noun("position", "positions")} for {logs.with_noun("log", "logs")}"
+      :not_inside(message) =>
+        "message {message.id} is carried from {message.send}, which isn't inside the start"
+      :same_id(id, first, second) => "message {id} is carried twice, from {first} and from {second}"
+      :same_send(send, first, second) =>
+        "messages {first} and {second} are both carried from {send}"
     }
   }
 }
@@ -62,6 +85,7 @@ pub spec fn has_problem(logs: Logs, problem: Problem) -> Bool {
     :never_sent(id, receive) => receives(logs, receive, id)
       and every event: Event { not sends(logs, event, id) }
     :causal_loop(messages) => is_loop(logs, messages)
+    :too_long(process) => process < logs.count() and logs.end(process) > Size.largest()
   }
 }
 
@@ -77,4 +101,26 @@ pub spec fn has_fault(logs: Logs, cut: [Size], fault: BadCut) -> Bool {
       and cut[process] < start
       and start == logs.start[process]
   }
+}
+
+// Whether the start or the carried messages really have this fault.
+pub spec fn has_bad_start(
+  start: [Size],
+  carried: [Carried],
+  log_count: Int,
+  fault: BadStart,
+) -> Bool {
+  match fault {
+    :wrong_size(positions, logs) =>
+      positions == start.size and logs == log_count and positions != logs
+    :not_inside(message) => carried.has(message) and not includes(start, message.send)
+    :same_id(id, first, second) =>
+      lists_both(carried, Carried { id, send: first }, Carried { id, send: second })
+    :same_send(send, first, second) =>
+      lists_both(carried, Carried { id: first, send }, Carried { id: second, send })
+  }
+}
+
+pub spec fn lists_both(carried: [Carried], first: Carried, second: Carried) -> Bool {
+  any later in 0..carried.size { carried[later] == second and carried[..later].has(first) }
 }

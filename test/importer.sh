@@ -52,7 +52,7 @@ fn main() {
   _ = history.in_flight([3, 0]) catch fault { Console.print("{fault}") }
   _ = History.new([[:receive("a")]]) catch problem { Console.print("{problem}") }
   history.trim()
-  Console.print("{history.start}")
+  Console.print("{History.resume(history.start, history.carried, history.logs).start}")
 }
 END
 

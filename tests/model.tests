@@ -181,5 +181,6 @@ pub fn has_problem(logs: [List<Entry>], problem: Problem) -> Bool {
     :causal_loop(shown) => not shown.is_empty() and every place, message in shown {
       messages(logs).has(message) and leads_to(message, shown[(place + 1) % shown.size])
     }
+    :too_long(_) => false  // Whole logs that fit in memory never are.
   }
 }

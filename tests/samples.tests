@@ -1,5 +1,5 @@
 // Logs for the other tests.
-import cuts { Entry, Event, History }
+import cuts { Entry, Event }
 import random
 
 // Reads logs such as "!a # | . ?a", where a bar separates the processes. "!a" sends the message a,
@@ -19,14 +19,6 @@ fn parse_entry(word: Str) -> Entry {
 }
 
 pub fn at(process: Size, index: Size) -> Event { Event { process, index } }
-
-// The history `!a !b # ?c # | ?a # !c ?b`, trimmed to [3, 2].
-pub fn trimmed_example() -> History {
-  var history = History.new(parse("!a !b # | ?a #"))
-  history.add(parse("?c # | !c ?b"))
-  history.trim()
-  history
-}
 
 // The logs of a run that really happened, in which messages overtake each other or never arrive.
 pub fn random_run(seed: Int, processes: Size, steps: Size) -> List<List<Entry>> {
