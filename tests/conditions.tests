@@ -38,3 +38,13 @@ test "a condition that never holds is asked about both ends of a log, and nothin
     expect Condition.holds.calls.map(call => call.args.position) == [0, 1, 2, 2, 1, 0]
   }
 }
+
+test "after a trim, a condition is asked about true positions, and none before the start" {
+  var history = History.new(parse(". # . ."))
+  history.trim()
+  with Condition = Flags { flags: [[true, true, false, false, false]] } {
+    expect history.earliest_cut((process, position) => Condition.holds(process, position)) is none
+    expect history.latest_cut((process, position) => Condition.holds(process, position)) is none
+    expect Condition.holds.calls.map(call => call.args.position) == [2, 3, 4, 4, 3, 2]
+  }
+}

@@ -184,3 +184,17 @@ pub fn has_problem(logs: [List<Entry>], problem: Problem) -> Bool {
     :too_long(_) => false  // Whole logs that fit in memory never are.
   }
 }
+
+// Each message that's received inside the start gets an id that nothing else will have.
+pub fn with_ids_forgotten(logs: [List<Entry>], start: Cut) -> List<List<Entry>> {
+  var renamed = copy logs
+  for message in messages(logs) {
+    receive = message.receive else continue
+    if receive.index >= start[receive.process] { continue }
+    id = "forgotten {receive.process} {receive.index}"
+    renamed[message.send.process][message.send.index] = :send(id)
+    renamed[receive.process][receive.index] = :receive(id)
+  }
+
+  renamed
+}
