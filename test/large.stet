@@ -97,8 +97,71 @@ fn chatter() {
   })
 }
 
+// One message and two checkpoints are added at a time.
+fn keep_running(trims: Bool) -> History {
+  var history = History.new([[], []])
+  for round in 0..size {
+    history.add([[:send("m{round}"), :checkpoint], [:receive("m{round}"), :checkpoint]])
+    if trims { history.trim() }
+  }
+
+  history
+}
+
+fn running() {
+  Console.print("a running history, with {size.with_commas()} additions")
+  confirm("add and trim", () => {
+    history = keep_running(true)
+    history.rollback_line() == [2 * size, 2 * size]
+      and history.logs.all(log => log.is_empty())
+      and history.carried.is_empty()
+  })
+
+  var history = History.new([])
+  confirm("add", () => {
+    history = keep_running(false)
+    history.rollback_line() == [2 * size, 2 * size]
+  })
+
+  confirm("add, refused", () => {
+    var refused = 0
+    for _ in 0..size {
+      history.add([[:receive("x"), :send("x")]]) catch :causal_loop(_) { refused += 1 }
+    }
+
+    refused == size
+  })
+
+  confirm("trim", () => {
+    history.trim()
+    history.start == [2 * size, 2 * size]
+  })
+}
+
+// Every message is carried, and then they're received one at a time.
+fn backlog() {
+  var history =
+    load("a backlog", [List.filled_by(size, at => Entry.send("m{at}")) + [Entry.checkpoint], []])
+  confirm("trim", () => {
+    history.trim()
+    history.carried.size == size
+  })
+
+  confirm("resume", () => {
+    history = History.resume(copy history.start, history.carried.reversed(), copy history.logs)
+    history.in_flight(history.start).size == size
+  })
+
+  confirm("add", () => {
+    for at in 0..size { history.add([[], [:receive("m{at}")]]) }
+    history.in_flight(history.ends()).is_empty()
+  })
+}
+
 fn main() {
   dominoes()
   relay()
   chatter()
+  running()
+  backlog()
 }
