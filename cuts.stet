@@ -8,7 +8,8 @@ must not panic
 must terminate
 
 part src/adding, src/crossing, src/earliest, src/latest, src/links, src/loops, src/problems
-part src/resuming, src/trimming, src/useless, src/causes_proof, src/useless_proof
+part src/resuming, src/trimming, src/useless
+part src/adding_proof, src/causes_proof, src/trimming_proof, src/useless_proof
 
 // One line of a process's log. A send and a receive with the same id are the two ends of a message.
 pub type Entry = local | checkpoint | send(Text) | receive(Text)
@@ -37,7 +38,9 @@ pub type History {
   messages: Map<Text, Ends>,
 }
   claim @start.size == @logs.size
-  claim has_room(@kept()) and are_linked(@kept(), @start, @links)
+  claim is_start(@start, @carried, @logs.size) and are_carried_in_order(@carried)
+  claim could_have_happened(@kept())
+  claim are_linked(@kept(), @start, @links) and are_indexed(@kept(), @messages)
 
 // Accepts the logs if they could have happened. A message needn't have been received yet.
 pub fn History.new(take logs: List<List<Entry>>) -> History fails Problem {
@@ -53,6 +56,7 @@ pub fn History.new(take logs: List<List<Entry>>) -> History fails Problem {
   claim terminates
 
   proof timeline_means_no_loop(given)
+  prove is_replay(given, given.start, Timeline { events: [] })
 
   Addition { from, entries, links, messages, .. } =
     Addition.checked(Map(), List.filled(logs.size, Size(0)), logs, proof_only(given))
@@ -66,10 +70,16 @@ pub fn History.ends(self) -> Cut {
   claim never panics
   claim terminates
 
-  List.filled_by(@logs.size, process => @end(process))
+  List.filled_by(@logs.size, process => @end_of(process))
 }
 
-fn History.end(self, process: Size) -> Size {
+fn History.start_of(self, process: Size) -> Size {
+  proved require process < @logs.size
+
+  @start[process]
+}
+
+fn History.end_of(self, process: Size) -> Size {
   proved require process < @logs.size
 
   @start[process] + @logs[process].size
@@ -295,6 +305,18 @@ pub spec fn are_in_order(messages: [Message]) -> Bool {
   }
 }
 
+pub spec fn are_carried_in_order(carried: [Carried]) -> Bool {
+  every later, message in carried {
+    every earlier in 0..later {
+      is_before(carried[earlier].send, message.send.process, message.send.index)
+    }
+  }
+}
+
 spec fn Logs.total(self) -> Int { @start.sum() + @entries.sum(log => log.size) }
 
-spec fn entries_after(logs: Logs, cut: [Size]) -> Int { logs.total() - cut.sum() }
+spec fn entries_after(logs: Logs, cut: [Size]) -> Int {
+  claim if fits(logs, cut) { result >= 0 }
+
+  logs.total() - cut.sum()
+}

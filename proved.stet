@@ -1,7 +1,7 @@
 // This file is only here for its proofs. The package's users can't import it.
 import ./cuts {
   Cut, Entry, Event, History, Logs, could_have_happened, has_event, has_position, has_room,
-  is_message, is_possible_recovery, is_recovery, is_restorable, is_useless,
+  is_consistent_cut, is_message, is_possible_recovery, is_recovery, is_restorable, is_useless,
 }
 
 // A function that takes a condition is proved for the conditions that the package passes to it.
@@ -35,6 +35,7 @@ fn is_listed(positions: Set<(Size, Size)>, process: Size, position: Size) -> Boo
 pub spec fn has_grown(logs: Logs, later: Logs) -> Bool {
   logs.count() <= later.count()
     and logs.start.is_prefix_of(later.start)
+    and later.carried == logs.carried
     and every process, log in logs.entries { log.is_prefix_of(later.entries[process]) }
 }
 
@@ -75,6 +76,7 @@ pub proof fn other_checkpoints_can_be_used(now: History, later: Logs, event: Eve
 
 pub spec fn has_checkpointed(logs: Logs, later: Logs) -> Bool {
   later.start == logs.start
+    and later.carried == logs.carried
     and has_room(later)
     and every process, log in logs.entries { later.entries[process] == log + [Entry.checkpoint] }
 }
@@ -103,14 +105,15 @@ proof fn useless_after_growth(logs: Logs, later: Logs) {
 
 // The logs are the same, except that any of these checkpoints may have become a local event.
 pub spec fn has_deleted(logs: Logs, checkpoints: [Event], kept: Logs) -> Bool {
-  kept.start == logs.start
-    and (every process in 0..logs.count() { kept.end(process) == logs.end(process) })
-    and every event: Event {
-      if has_event(logs, event) {
-        kept.entry(event) == logs.entry(event)
-          or (kept.entry(event) is :local and checkpoints.has(event))
-      }
+  kept.start == logs.start and kept.carried == logs.carried and every process, log in logs.entries {
+    kept.entries[process].size == log.size and every offset, entry in log {
+      kept.entries[process][offset] == entry
+        or (kept.entries[process][offset] is :local
+          and checkpoints.any(
+            event => event.process == process and event.index == logs.start[process] + offset
+          ))
     }
+  }
 }
 
 // Checkpoints that are useless now are deleted. However the run goes on, even if it doesn't, the
@@ -141,4 +144,10 @@ proof fn same_recoveries(logs: Logs, deleted: [Event], kept: Logs) {
   claim every cut: Cut {
     is_possible_recovery(kept, cut) == is_possible_recovery(logs, cut)
   }
+
+  prove every send: Event, receive: Event {
+    is_message(kept, send, receive) == is_message(logs, send, receive)
+  }
+
+  prove every cut: Cut { is_consistent_cut(kept, cut) == is_consistent_cut(logs, cut) }
 }

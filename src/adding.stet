@@ -11,8 +11,8 @@ type Addition {
   links: List<List<Link>>,
   grown: ProofOnly<Logs>,
 }
-  claim is_tail(@grown, @from, @entries) and are_matched(@grown)
-  claim are_linked(@grown, @from, @links)
+  claim is_tail(@grown, @from, @entries) and has_room(@grown) and are_matched(@grown)
+  claim is_consistent_cut(@grown, @from) and are_linked(@grown, @from, @links)
 
 // Adds a list of entries to the end of each log, if the grown logs could have happened. Missing
 // lists add nothing, and extra ones are processes that join, from position 0.
@@ -26,21 +26,36 @@ pub fn History.add(edit self, take more: List<List<Entry>>) fails Problem {
   claim never panics
   claim terminates
 
-  proof timeline_means_no_loop(logs)
-
   count = max(@logs.size, more.size)
   var from = @ends()
   from.grow_to(count, 0)
   more.grow_to(count, [])
+  proof growth_keeps_head(@kept(), old more, logs, from)
+  proof head_can_be_replayed(logs, from, @kept())
   addition = Addition.checked(@messages, from, more, proof_only(logs))
 
   @start.grow_to(count, 0)
   @logs.grow_to(count, [])
-  for process, entries in take addition.entries { @logs[process].append(entries) }
+  spec before = @logs
+  for process, entries in take addition.entries {
+    invariant @logs.size == count and every at, log in @logs {
+      log == if at < process { logs.entries[at] } else { before[at] }
+    }
+
+    @logs[process].append(entries)
+  }
+
+  prove @start == logs.start and @logs == logs.entries
 
   @links.grow_to(count, [])
   link_messages(edit @links, @start, @logs, addition.messages, proof_only(logs))
-  for id, ends in take addition.messages { @messages.put(id, ends) }
+  merge(edit @messages, addition.messages)
+}
+
+fn merge(edit known: Map<Text, Ends>, found: Map<Text, Ends>) {
+  claim every id: Text { known.get(id) == look_up(old known, found, id) }
+
+  for id, ends in found { known[id] = ends }
 }
 
 // Accepts entries that could follow the cut `from`, given the messages that are known before it.
@@ -50,6 +65,20 @@ fn Addition.checked(
   take entries: List<List<Entry>>,
   logs: ProofOnly<Logs>,
 ) -> Addition fails Problem {
+  proved require is_tail(logs, from, entries) and are_known(logs, from, known)
+  proved require if are_matched(logs) { is_consistent_cut(logs, from) and can_replay(logs, from) }
+  claim succeeds == could_have_happened(logs)
+  claim if succeeds {
+    result.from == old from
+      and result.entries == old entries
+      and result.grown == logs
+      and are_found(logs, known, result.messages)
+  }
+
+  claim if fails problem { has_problem(logs, problem) }
+
+  proof timeline_means_no_loop(logs)
+
   for process, log in entries {
     if from[process] + log.size > Size.largest() { fail :too_long(process) }
   }

@@ -44,8 +44,22 @@ pub fn History.in_flight(self, cut: [Size]) -> List<Message> fails BadCut {
   var messages = List<Message>(), next_carried: Size = 0
   for process, position in cut {
     invariant lists_in_flight_before(@kept(), cut, messages, process, 0)
+    invariant next_carried <= @carried.size
+      and every at, carried in @carried { (at < next_carried) == (carried.send.process < process) }
 
+    spec var index_done = 0
     while @carried.get(next_carried) is some(carried) and carried.send.process == process {
+      invariant lists_in_flight_before(@kept(), cut, messages, process, index_done)
+      invariant 0 <= index_done <= @start[process]
+      invariant next_carried <= @carried.size and every at, each in @carried {
+        (at < next_carried) == is_before(each.send, process, index_done)
+      }
+
+      decreases @carried.size - next_carried
+
+      prove sends(@kept(), carried.send, carried.id)
+      spec index_done = carried.send.index + 1
+
       next_carried += 1
       ends = @messages.get(carried.id) else never
       if ends.receive is some(receive) and receive.is_in(cut) { continue }
@@ -72,7 +86,7 @@ fn History.check_fit(self, cut: [Size]) fails BadCut {
   if cut.size != @logs.size { fail :wrong_size(cut.size, @logs.size) }
   for process, position in cut {
     if position < @start[process] { fail :before_the_start(process, @start[process]) }
-    if position > @end(process) { fail :past_the_end(process) }
+    if position > @end_of(process) { fail :past_the_end(process) }
   }
 }
 

@@ -25,7 +25,7 @@ pub fn History.earliest_cut(self, holds: pure fn(Size, Size) -> Bool) -> Cut? {
   // A position only moves forward, and only when every answer has to be further on. `needed` has
   // the sends of the receives that were passed on the way.
   var cut = copy @start, needed = List<Event>()
-  for process in 0..@logs.size {
+  for process in 0..@start.size {
     invariant every done in 0..process { holds(done, cut[done]) }
     invariant every ask(_, asked, position) returned _ {
       asked < process and position <= cut[asked]
@@ -64,7 +64,7 @@ fn History.advance(
   holds: pure fn(Size, Size) -> Bool,
 ) -> Bool {
   // This isn't a `proved require`, as the indexes have to be safe whatever the condition is.
-  require process < cut.size and cut.size == @logs.size
+  require process < cut.size
 
   // This mustn't mention the condition, or an importer's `must not panic` couldn't be proved.
   proved require lists_needed(@kept(), cut, needed)
@@ -97,9 +97,9 @@ fn History.advance(
       asked == process and least <= position < cut[process]
     }
 
-    decreases @end(process) - cut[process]
+    decreases @end_of(process) - cut[process]
 
-    if cut[process] == @end(process) { return false }
+    if cut[process] >= @end_of(process) { return false }
     if @link(Event { process, index: cut[process] }) is :received_from(send) { needed.push(send) }
     cut[process] += 1
   }
@@ -122,7 +122,9 @@ spec fn is_lower_bound(
 // Each receive in the cut has its send in the cut too, or among the needed ones.
 spec fn lists_needed(logs: Logs, cut: [Size], needed: [Event]) -> Bool {
   fits(logs, cut)
-    and (every send in needed { has_event(logs, send) })
+    and (every send in needed {
+      send.process < cut.size and send.index < logs.end(send.process)
+    })
     and every send: Event, receive: Event {
       if is_message(logs, send, receive) and includes(cut, receive) {
         includes(cut, send) or needed.has(send)

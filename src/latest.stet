@@ -59,7 +59,7 @@ pub fn History.latest_cut(self, holds: pure fn(Size, Size) -> Bool) -> Cut? {
       asked < process and position >= cut[asked]
     }
 
-    if not @retreat(edit cut, edit orphans, process, @end(process), holds) { return none }
+    if not @retreat(edit cut, edit orphans, process, @end_of(process), holds) { return none }
   }
 
   while orphans.last() is some(receive) {
@@ -91,7 +91,7 @@ fn History.retreat(
   holds: pure fn(Size, Size) -> Bool,
 ) -> Bool {
   // This isn't a `proved require`, as the indexes have to be safe whatever the condition is.
-  require process < cut.size and cut.size == @logs.size
+  require process < cut.size
 
   // This mustn't mention the condition, or an importer's `must not panic` couldn't be proved.
   proved require lists_orphans(@kept(), cut, orphans)
@@ -126,7 +126,7 @@ fn History.retreat(
 
     decreases cut[process]
 
-    if cut[process] == @start[process] { return false }
+    if cut[process] <= @start_of(process) { return false }
     cut[process] -= 1
     if @link(Event { process, index: cut[process] }) is :sent_to(receive) { orphans.push(receive) }
   }

@@ -30,13 +30,23 @@ fn match_messages(
   entries: [List<Entry>],
   logs: ProofOnly<Logs>,
 ) -> Map<Text, Ends> fails Problem {
+  proved require is_tail(logs, from, entries) and has_room(logs) and are_known(logs, from, known)
+  claim if succeeds { are_found(logs, known, result) and are_matched(logs) }
   claim if fails problem { has_problem(logs, problem) }
 
   var found = find_sends(known, from, entries, logs)
   for process, log in entries {
+    invariant has_sends_before(logs, from, known, found, entries.size, 0)
+    invariant has_receives_before(logs, from, known, found, process, 0)
+
     for offset, entry in log {
+      invariant has_sends_before(logs, from, known, found, entries.size, 0)
+      invariant has_receives_before(logs, from, known, found, process, from[process] + offset)
+
       :receive(id) = entry else continue
       receive = Event { process, index: from[process] + offset }
+      prove receives(logs, receive, id)
+
       edit ends =
         found.get_or_insert_by(id, () => known.get(id) else fail Problem.never_sent(id, receive))
       if ends.receive is some(first) { fail :received_twice(id, first, receive) }
@@ -53,11 +63,21 @@ fn find_sends(
   entries: [List<Entry>],
   logs: ProofOnly<Logs>,
 ) -> Map<Text, Ends> fails Problem {
+  proved require is_tail(logs, from, entries) and has_room(logs) and are_known(logs, from, known)
+  claim if succeeds {
+    has_sends_before(logs, from, known, result, entries.size, 0) and are_new_sends(known, result)
+  }
+
   claim if fails problem { has_problem(logs, problem) }
 
   var found = Map<Text, Ends>()
   for process, log in entries {
+    invariant has_sends_before(logs, from, known, found, process, 0) and are_new_sends(known, found)
+
     for offset, entry in log {
+      invariant has_sends_before(logs, from, known, found, process, from[process] + offset)
+      invariant are_new_sends(known, found)
+
       :send(id) = entry else continue
       send = Event { process, index: from[process] + offset }
       if (found.get(id) else known.get(id)) is some(first) {
@@ -79,11 +99,36 @@ fn link_messages(
   messages: Map<Text, Ends>,
   logs: ProofOnly<Logs>,
 ) {
+  proved require is_tail(logs, from, entries) and are_matched(logs) and links.size == entries.size
+  proved require every process, row in links { row.size <= entries[process].size }
+  proved require every id, ends in messages {
+    are_ends(logs, id, ends) and not (ends.receive is some(receive) and includes(from, receive))
+  }
+
+  proved require has_true_links(logs, from, links)
+  proved require every id: Text, send: Event, receive: Event {
+    if sends(logs, send, id) and receives(logs, receive, id) and not messages.has(id) {
+      is_linked(from, links, send, receive)
+    }
+  }
+
   claim are_linked(logs, from, links)
 
-  for process, log in entries { links[process].grow_to(log.size, :unlinked) }
+  lengthen(edit links, entries)
+  prove every event: Event, link: Link {
+    if link is not :unlinked {
+      has_link(from, links, event, link) == has_link(from, old links, event, link)
+    }
+  }
 
   for _, ends in messages {
+    invariant has_shape(logs, from, links) and has_true_links(logs, from, links)
+    invariant every id: Text, send: Event, receive: Event {
+      if sends(logs, send, id) and receives(logs, receive, id) and not _rest.has(id) {
+        is_linked(from, links, send, receive)
+      }
+    }
+
     send = ends.send
     receive = ends.receive else continue
     links[receive.process][receive.index - from[receive.process]] = :received_from(send)
@@ -93,14 +138,38 @@ fn link_messages(
   }
 }
 
+fn lengthen(edit links: List<List<Link>>, entries: [List<Entry>]) {
+  proved require links.size == entries.size
+    and every process, row in links { row.size <= entries[process].size }
+  claim links.size == entries.size and every process, row in links {
+    row.size == entries[process].size
+      and every at, link in row { link == ((old links)[process].get(at) else :unlinked) }
+  }
+
+  for process, log in entries { links[process].grow_to(log.size, :unlinked) }
+}
+
 // The links are exactly the messages of the logs, seen from each end that's after the cut `from`.
 spec fn are_linked(logs: Logs, from: [Size], links: [List<Link>]) -> Bool {
-  has_shape(logs, from, links) and every send: Event, receive: Event {
-    has_link(from, links, send, :sent_to(receive))
-        == (is_message(logs, send, receive) and not includes(from, send))
-      and has_link(from, links, receive, :received_from(send))
-        == (is_message(logs, send, receive) and not includes(from, receive))
+  has_shape(logs, from, links)
+    and has_true_links(logs, from, links)
+    and every send: Event, receive: Event {
+      if is_message(logs, send, receive) { is_linked(from, links, send, receive) }
+    }
+}
+
+spec fn has_true_links(logs: Logs, from: [Size], links: [List<Link>]) -> Bool {
+  every send: Event, receive: Event {
+    (if has_link(from, links, send, :sent_to(receive)) { is_message(logs, send, receive) })
+      and (if has_link(from, links, receive, :received_from(send)) {
+        is_message(logs, send, receive)
+      })
   }
+}
+
+spec fn is_linked(from: [Size], links: [List<Link>], send: Event, receive: Event) -> Bool {
+  (includes(from, send) or has_link(from, links, send, :sent_to(receive)))
+    and (includes(from, receive) or has_link(from, links, receive, :received_from(send)))
 }
 
 spec fn has_shape(logs: Logs, from: [Size], links: [List<Link>]) -> Bool {
@@ -114,6 +183,88 @@ spec fn has_link(from: [Size], links: [List<Link>], event: Event, link: Link) ->
     and event.process < links.size
     and 0 <= event.index - from[event.process] < links[event.process].size
     and links[event.process][event.index - from[event.process]] == link
+}
+
+// The Map has exactly the messages of the logs.
+spec fn are_indexed(logs: Logs, messages: Map<Text, Ends>) -> Bool {
+  every id: Text, event: Event {
+    is_send(messages.get(id), event) == sends(logs, event, id)
+      and is_receive(messages.get(id), event) == receives(logs, event, id)
+  }
+}
+
+// The same, for the ends of messages that are inside the cut.
+spec fn are_known(logs: Logs, cut: [Size], known: Map<Text, Ends>) -> Bool {
+  every id: Text, event: Event {
+    is_send(known.get(id), event) == (sends(logs, event, id) and includes(cut, event))
+      and is_receive(known.get(id), event) == (receives(logs, event, id) and includes(cut, event))
+  }
+}
+
+// The two Maps together have exactly the messages of the logs, and none was received in both.
+spec fn are_found(logs: Logs, known: Map<Text, Ends>, found: Map<Text, Ends>) -> Bool {
+  (every id: Text, event: Event {
+    is_send(look_up(known, found, id), event) == sends(logs, event, id)
+      and is_receive(look_up(known, found, id), event) == receives(logs, event, id)
+  }) and were_unreceived(known, found)
+}
+
+spec fn were_unreceived(known: Map<Text, Ends>, found: Map<Text, Ends>) -> Bool {
+  every id: Text {
+    if found.has(id) and known.get(id) is some(ends) { ends.receive is none }
+  }
+}
+
+spec fn are_new_sends(known: Map<Text, Ends>, found: Map<Text, Ends>) -> Bool {
+  every id: Text {
+    if found.get(id) is some(ends) { ends.receive is none and not known.has(id) }
+  }
+}
+
+spec fn has_sends_before(
+  logs: Logs,
+  from: [Size],
+  known: Map<Text, Ends>,
+  found: Map<Text, Ends>,
+  process: Int,
+  index: Int,
+) -> Bool {
+  every id: Text, send: Event {
+    is_send(look_up(known, found, id), send)
+      == (sends(logs, send, id) and (includes(from, send) or is_before(send, process, index)))
+  }
+}
+
+spec fn has_receives_before(
+  logs: Logs,
+  from: [Size],
+  known: Map<Text, Ends>,
+  found: Map<Text, Ends>,
+  process: Int,
+  index: Int,
+) -> Bool {
+  were_unreceived(known, found) and every id: Text, receive: Event {
+    is_receive(look_up(known, found, id), receive)
+      == (receives(logs, receive, id)
+        and (includes(from, receive) or is_before(receive, process, index)))
+  }
+}
+
+spec fn look_up(known: Map<Text, Ends>, found: Map<Text, Ends>, id: Text) -> Ends? {
+  if found.has(id) { found.get(id) } else { known.get(id) }
+}
+
+spec fn is_send(message: Ends?, event: Event) -> Bool {
+  message is some(ends) and ends.send == event
+}
+
+spec fn is_receive(message: Ends?, event: Event) -> Bool {
+  message is some(ends) and ends.receive == event
+}
+
+spec fn are_ends(logs: Logs, id: Text, ends: Ends) -> Bool {
+  sends(logs, ends.send, id)
+    and every event: Event { receives(logs, event, id) == (ends.receive == event) }
 }
 
 // Whether a pass over the logs, one after another, meets the event before logs[process][index].

@@ -8,6 +8,7 @@ data Wait { send: Event, receive: Event }
 // Replays each log in turn. When a receive has to wait, the replay switches to the sender's log, so
 // the waits form a chain. There's a loop if the chain comes back to a process that's in it.
 fn Addition.find_loop(self) -> List<Message>? {
+  proved require can_replay(@grown, @from)
   claim if result is some(messages) {
     is_loop(@grown, messages)
   } else {
@@ -18,13 +19,16 @@ fn Addition.find_loop(self) -> List<Message>? {
 
   var replayed = copy @from, chain = List<Wait>()
   var place_in_chain: List<Size?> = List.filled(@entries.size, none)
-  spec var order: [Event] = []
   for first in 0..@entries.size {
-    invariant is_replay(@grown, replayed, order)
+    invariant is_within(@from, replayed)
+      and is_consistent_cut(@grown, replayed)
+      and can_replay(@grown, replayed)
     invariant chain.is_empty() and is_chain(@grown, replayed, chain, place_in_chain)
 
     while replayed[first] < @from[first] + @entries[first].size {
-      invariant is_replay(@grown, replayed, order)
+      invariant is_within(@from, replayed)
+        and is_consistent_cut(@grown, replayed)
+        and can_replay(@grown, replayed)
       invariant is_chain(@grown, replayed, chain, place_in_chain)
       invariant chain.is_empty() or chain[0].receive.process == first
       decreases (entries_after(@grown, replayed), place_in_chain.count(place => place is none))
@@ -40,8 +44,9 @@ fn Addition.find_loop(self) -> List<Message>? {
         continue
       }
 
+      spec before = replayed
       replayed[process] += 1
-      spec order = order + [next]
+      proof replay_goes_on(@grown, before, next, replayed)
       if chain.last() is some(wait) and wait.send == next {
         place_in_chain[wait.receive.process] = none
         _ = chain.pop()
@@ -50,7 +55,7 @@ fn Addition.find_loop(self) -> List<Message>? {
   }
 
   // Every log has been replayed to its end.
-  prove is_timeline_of(@grown, Timeline { events: order })
+  proof full_replay_is_timeline(@grown, replayed)
 
   none
 }
@@ -58,6 +63,7 @@ fn Addition.find_loop(self) -> List<Message>? {
 // Each wait is caused by the next, so the messages come in the opposite order.
 fn Addition.loop_of(self, waits: [Wait]) -> List<Message> {
   proved require is_ring(@grown, waits)
+    and every wait in waits { not includes(@from, wait.receive) }
   claim is_loop(@grown, result)
 
   last = waits.size - 1
@@ -78,13 +84,42 @@ fn Addition.loop_of(self, waits: [Wait]) -> List<Message> {
   messages
 }
 
-// The order is a timeline of the events inside the cut.
-spec fn is_replay(logs: Logs, cut: [Size], order: [Event]) -> Bool {
-  is_consistent_cut(logs, cut)
-    and (every event: Event {
-      order.has(event) == (has_event(logs, event) and includes(cut, event))
-    })
-    and has_causes_first(logs, order)
+spec fn can_replay(logs: Logs, cut: [Size]) -> Bool {
+  opaque
+  any timeline: Timeline { is_replay(logs, cut, timeline) }
+}
+
+// The timeline is one of the events inside the cut.
+spec fn is_replay(logs: Logs, cut: [Size], timeline: Timeline) -> Bool {
+  (every event: Event {
+    timeline.events.has(event) == (has_event(logs, event) and includes(cut, event))
+  }) and has_causes_first(logs, timeline.events)
+}
+
+proof fn replay_goes_on(logs: Logs, cut: [Size], next: Event, later: [Size]) {
+  require can_replay(logs, cut) and is_consistent_cut(logs, cut) and has_event(logs, next)
+  require cut[next.process] == next.index and later.size == cut.size
+  require every process, position in cut {
+    later[process] == position + if process == next.process { 1 } else { 0 }
+  }
+
+  claim can_replay(logs, later)
+
+  prove every timeline: Timeline {
+    if is_replay(logs, cut, timeline) { can_replay(logs, later) }
+  } by {
+    prove is_replay(logs, later, Timeline { events: timeline.events + [next] })
+  }
+}
+
+proof fn full_replay_is_timeline(logs: Logs, cut: [Size]) {
+  require can_replay(logs, cut) and cut.size == logs.count()
+  require every process, position in cut { position == logs.end(process) }
+  claim any timeline: Timeline { is_timeline_of(logs, timeline) }
+
+  prove every timeline: Timeline {
+    if is_replay(logs, cut, timeline) { is_timeline_of(logs, timeline) }
+  }
 }
 
 spec fn is_ring(logs: Logs, waits: [Wait]) -> Bool {

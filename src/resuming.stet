@@ -24,21 +24,40 @@ pub fn History.resume(
 
   if start.size != logs.size { fail BadStart.wrong_size(start.size, logs.size) }
   messages = index_carried(start, carried)
+  sorted = carried.sorted_by(message => (message.send.process, message.send.index))
+  spec empty = Logs { start, carried: sorted, entries: start.map(_ => []) }
+  prove is_timeline_of(empty, Timeline { events: [] })
+
   var history = History {
     start,
-    carried: carried.sorted_by(message => (message.send.process, message.send.index)),
+    carried: sorted,
     logs: List.filled(logs.size, List<Entry>()),
     links: List.filled(logs.size, List<Link>()),
     messages,
   }
+
+  prove grown(history.kept(), logs) == Logs { ..given, carried: history.carried }
+  proof carried_order_is_ignored(given, grown(history.kept(), logs))
 
   history.add(logs)
   history
 }
 
 fn index_carried(start: [Size], carried: [Carried]) -> Map<Text, Ends> fails BadStart {
+  claim succeeds == is_start(start, carried, start.size)
+  claim if succeeds { are_indexed_carried(carried, result) }
+  claim if fails fault { has_bad_start(start, carried, start.size, fault) }
+
   var messages = Map<Text, Ends>(), places = Map<Event, Size>()
   for place, message in carried {
+    invariant is_start(start, carried[..place], start.size)
+      and are_indexed_carried(carried[..place], messages)
+    invariant every send: Event {
+      if places.get(send) is some(at) { at < place and carried[at].send == send }
+    }
+
+    invariant every at in 0..place { places.has(carried[at].send) }
+
     Carried { id, send } = message
     if send.process >= start.size or not send.is_in(start) { fail :not_inside(message) }
     if messages.get(id) is some(first) { fail :same_id(id, first.send, send) }
@@ -56,5 +75,26 @@ pub spec fn is_start(start: [Size], carried: [Carried], log_count: Int) -> Bool 
     includes(start, message.send) and every earlier in 0..later {
       carried[earlier].id != message.id and carried[earlier].send != message.send
     }
+  }
+}
+
+spec fn are_indexed_carried(carried: [Carried], messages: Map<Text, Ends>) -> Bool {
+  (every id: Text {
+    if messages.get(id) is some(ends) {
+      ends.receive is none and carried.has(Carried { id, send: ends.send })
+    }
+  }) and every message in carried { is_send(messages.get(message.id), message.send) }
+}
+
+proof fn carried_order_is_ignored(logs: Logs, other: Logs) {
+  require other.start == logs.start and other.entries == logs.entries
+  require every message: Carried { other.carried.has(message) == logs.carried.has(message) }
+  claim could_have_happened(other) == could_have_happened(logs)
+  claim every problem: Problem { has_problem(other, problem) == has_problem(logs, problem) }
+
+  prove every id: Text, event: Event { sends(other, event, id) == sends(logs, event, id) }
+  prove every message: Message { has_message(other, message) == has_message(logs, message) }
+  prove every timeline: Timeline {
+    is_timeline_of(other, timeline) == is_timeline_of(logs, timeline)
   }
 }

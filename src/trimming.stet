@@ -11,18 +11,64 @@ pub fn History.trim(edit self) {
   claim terminates
 
   line = @rollback_line()
-  crossing = @in_flight(line) catch _ { never }
-  @carried = crossing.map(message => Carried { id: message.id, send: message.send })
+  @carried = @carried_across(line)
 
   // A list or a Map keeps its room when it's emptied, so these give the memory back.
+  spec logs = (old self).kept()
   for process, position in line {
+    invariant @logs.size == line.size and every at, log in @logs {
+      log == if at < process { (old @logs)[at][line[at] - @start[at]..] } else { (old @logs)[at] }
+    }
+
+    invariant @links.size == line.size and every at, row in @links {
+      row == if at < process { (old @links)[at][line[at] - @start[at]..] } else { (old @links)[at] }
+    }
+
     @logs[process] = @logs[process].split_off(position - @start[process])
     @links[process] = @links[process].split_off(position - @start[process])
   }
 
-  @messages.retain((_, ends) => not (ends.receive is some(receive) and receive.is_in(line)))
+  @messages.retain((_, ends) => {
+    receive = ends.receive else return true
+    not (line.get(receive.process) is some(position) and receive.index < position)
+  })
+
   @messages.shrink_to_fit()
   @start = line
+
+  spec kept = Logs { start: @start, carried: @carried, entries: @logs }
+  prove is_trimmed(logs, kept)
+  proof trimming_keeps_the_rest(logs, kept)
+  proof trimmed_could_have_happened(logs, kept)
+  prove every event: Event, link: Link {
+    has_link(@start, @links, event, link)
+      == (has_link(old @start, old @links, event, link) and not includes(@start, event))
+  }
+}
+
+fn History.carried_across(self, cut: [Size]) -> List<Carried> {
+  spec logs = @kept()
+
+  proved require fits(logs, cut)
+  claim is_start(cut, result, cut.size) and are_carried_in_order(result)
+  claim every id: Text, send: Event {
+    result.has(Carried { id, send }) == crosses(logs, cut, id, send)
+  }
+
+  crossing = @in_flight(cut) catch _ { never }
+  prove every id: Text, send: Event {
+    if crosses(logs, cut, id, send) {
+      crossing.has(Message { id, send, receive: @messages[id].receive })
+    }
+  }
+
+  prove every later, message in crossing {
+    every earlier in 0..later {
+      is_before(crossing[earlier].send, message.send.process, message.send.index)
+    }
+  }
+
+  crossing.map(message => Carried { id: message.id, send: message.send })
 }
 
 // What's kept starts at a consistent set of checkpoints, and carries what's in flight across that.
@@ -30,11 +76,12 @@ pub spec fn is_trimmed(logs: Logs, kept: Logs) -> Bool {
   is_recovery(logs, kept.start)
     and is_tail(logs, kept.start, kept.entries)
     and every id: Text, send: Event {
-      kept.carried.has(Carried { id, send })
-        == (sends(logs, send, id)
-          and includes(kept.start, send)
-          and not is_received_in(logs, kept.start, id))
+      kept.carried.has(Carried { id, send }) == crosses(logs, kept.start, id, send)
     }
+}
+
+pub spec fn crosses(logs: Logs, cut: [Size], id: Text, send: Event) -> Bool {
+  sends(logs, send, id) and includes(cut, send) and not is_received_in(logs, cut, id)
 }
 
 pub spec fn is_received_in(logs: Logs, cut: [Size], id: Text) -> Bool {

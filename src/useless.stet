@@ -45,9 +45,9 @@ pub fn History.useless_checkpoints(self) -> List<Event> {
   }
 
   for process in 0..@logs.size {
-    while sweep.progress[process].settled < @end(process) {
+    while sweep.progress[process].settled < @end_of(process) {
       invariant sweep.is_valid(@kept())
-      invariant every done in 0..process { sweep.progress[done].settled == @end(done) }
+      invariant every done in 0..process { sweep.progress[done].settled == @end_of(done) }
       decreases sweep.work_left(@kept())
 
       if sweep.moving.is_empty() { sweep.start_moving(self, process) } else { sweep.step(self) }
@@ -179,9 +179,9 @@ fn History.next_stop(self, process: Size, position: Size) -> Size {
   claim position < result and is_stop(@kept(), process, result)
   claim every between in position + 1..result { not is_stop(@kept(), process, between) }
 
-  for index in position..@end(process) {
+  for index in position..@end_of(process) {
     if @entry(Event { process, index }) is :checkpoint { return index + 1 }
   }
 
-  @end(process)
+  @end_of(process)
 }
