@@ -1,7 +1,14 @@
 // This file is only here for its proofs. The package's users can't import it.
+
+part src/running_proof
+
 import ./cuts {
-  Cut, Entry, Event, History, Logs, could_have_happened, has_event, has_position, has_room,
-  is_consistent_cut, is_message, is_possible_recovery, is_recovery, is_restorable, is_useless,
+  BadStart, Carried, Cut, Entry, Event, History, Logs, Message, Problem, Timeline, are_matched,
+  carried_order_is_ignored, could_have_happened, crosses, fits, grown, has_causes_first, has_event,
+  has_position, has_room, includes, is_consistent_cut, is_direct_cause, is_in_flight, is_message,
+  is_possible_recovery, is_received_in, is_recovery, is_restorable, is_tail, is_timeline_of,
+  is_trimmed, is_useless, is_within, receives, sends, trimmed_could_have_happened,
+  trimming_keeps_the_rest,
 }
 
 // A function that takes a condition is proved for the conditions that the package passes to it.
@@ -150,4 +157,111 @@ proof fn same_recoveries(logs: Logs, deleted: [Event], kept: Logs) {
   }
 
   prove every cut: Cut { is_consistent_cut(kept, cut) == is_consistent_cut(logs, cut) }
+}
+
+// A running history is compared with one that has the whole logs. It begins as a trimmed form of
+// that one, and stays so through each trim, addition and resumption. So it has the same answers.
+pub proof fn a_history_begins_whole(history: History) {
+  claim is_trimmed(history.kept(), history.kept())
+}
+
+pub fn trim_one(whole: History, edit running: History) {
+  proved require is_trimmed(whole.kept(), running.kept())
+  claim is_trimmed(whole.kept(), running.kept())
+
+  spec before = running.kept()
+  running.trim()
+  proof trimming_twice(whole.kept(), before, running.kept())
+}
+
+// Returns whether each of them accepted the addition.
+pub fn add_to_both(
+  edit whole: History,
+  edit running: History,
+  more: List<List<Entry>>,
+) -> (Bool, Bool) {
+  proved require is_trimmed(whole.kept(), running.kept())
+  claim if result.0 { result.1 }
+  claim if not reuses_id((old whole).kept(), more) { result.0 == result.1 }
+  claim if result.0 == result.1 { is_trimmed(whole.kept(), running.kept()) }
+
+  proof growing_both(whole.kept(), running.kept(), more)
+  (accepts(edit whole, more), accepts(edit running, more))
+}
+
+fn accepts(edit history: History, more: List<List<Entry>>) -> Bool {
+  spec logs = grown((old history).kept(), more)
+
+  claim result == could_have_happened(logs)
+  claim history.kept() == if result { logs } else { (old history).kept() }
+
+  history.add(more) catch _ { return false }
+  true
+}
+
+pub spec fn reuses_id(logs: Logs, more: [List<Entry>]) -> Bool {
+  any id: Text, send: Event {
+    sends(logs, send, id) and more.any(log => log.has(:send(id)))
+  }
+}
+
+// What's saved resumes as the same history, whatever order the carried messages come back in.
+pub fn resume_saved(running: History, shuffled: List<Carried>) -> History fails BadStart | Problem {
+  proved require is_permutation(shuffled, running.carried)
+  claim succeeds and result.kept() == running.kept()
+
+  proof carried_order_is_ignored(running.kept(), Logs { ..running.kept(), carried: shuffled })
+  resumed = History.resume(running.start, shuffled, running.logs)
+  proof permutation_sorted(
+    resumed.carried,
+    running.carried,
+    (a, b) => is_sent_before(a.send, b.send),
+  )
+  resumed
+}
+
+// After a crash, every process goes back to the rollback line, and its later entries are gone.
+pub fn roll_back(take crashed: History) -> History fails BadStart | Problem {
+  claim succeeds and result.start == (old crashed).rollback_line()
+  claim succeeds and every id: Text, send: Event {
+    result.carried.has(Carried { id, send })
+      == crosses((old crashed).kept(), result.start, id, send)
+  }
+
+  crashed.trim()
+  logs = crashed.logs.map(_ => List<Entry>())
+  prove is_timeline_of(Logs { ..crashed.kept(), entries: logs }, Timeline { events: [] })
+  History.resume(crashed.start, crashed.carried, logs)
+}
+
+pub proof fn trimming_keeps_the_rollback_line(whole: History, running: History) {
+  require is_trimmed(whole.kept(), running.kept())
+  claim running.rollback_line() == whole.rollback_line()
+
+  same_cuts(whole.kept(), running.kept())
+  prove is_within(running.start, whole.rollback_line())
+  prove is_recovery(running.kept(), whole.rollback_line())
+  prove is_recovery(whole.kept(), running.rollback_line())
+}
+
+pub proof fn trimming_keeps_useless_checkpoints(whole: History, running: History) {
+  require is_trimmed(whole.kept(), running.kept())
+  claim every event: Event {
+    running.useless_checkpoints().has(event)
+      == (whole.useless_checkpoints().has(event) and not includes(running.start, event))
+  }
+
+  same_useless(whole.kept(), running.kept())
+}
+
+pub proof fn trimming_keeps_later_cuts(whole: History, running: History, cut: Cut) {
+  require is_trimmed(whole.kept(), running.kept())
+  require fits(whole.kept(), cut) and is_within(running.start, cut)
+  claim running.is_consistent(cut) == whole.is_consistent(cut)
+  claim every message: Message {
+    running.in_flight(cut).has(message) == whole.in_flight(cut).has(message)
+  }
+
+  same_cuts(whole.kept(), running.kept())
+  same_in_flight(whole.kept(), running.kept(), cut)
 }

@@ -86,7 +86,7 @@ spec fn are_indexed_carried(carried: [Carried], messages: Map<Text, Ends>) -> Bo
   }) and every message in carried { is_send(messages.get(message.id), message.send) }
 }
 
-proof fn carried_order_is_ignored(logs: Logs, other: Logs) {
+internal proof fn carried_order_is_ignored(logs: Logs, other: Logs) {
   require other.start == logs.start and other.entries == logs.entries
   require every message: Carried { other.carried.has(message) == logs.carried.has(message) }
   claim could_have_happened(other) == could_have_happened(logs)

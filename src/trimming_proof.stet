@@ -2,7 +2,7 @@
 
 part of cuts
 
-pub proof fn trimming_keeps_the_rest(logs: Logs, kept: Logs) {
+internal proof fn trimming_keeps_the_rest(logs: Logs, kept: Logs) {
   require is_trimmed(logs, kept) and are_matched(logs)
   claim every event: Event {
     has_event(kept, event) == (has_event(logs, event) and not includes(kept.start, event))
@@ -23,7 +23,7 @@ pub proof fn trimming_keeps_the_rest(logs: Logs, kept: Logs) {
   }
 }
 
-proof fn trimmed_could_have_happened(logs: Logs, kept: Logs) {
+internal proof fn trimmed_could_have_happened(logs: Logs, kept: Logs) {
   require is_trimmed(logs, kept) and could_have_happened(logs)
   claim could_have_happened(kept)
 
