@@ -1,5 +1,5 @@
 # cuts
-Finds the global moments that could have existed in the logs of several processes that exchange messages: where to roll back to after a crash, which messages to deliver again, which checkpoints to delete, and the first moment when a condition held in every process.
+Finds the global moments that could have existed in the logs of several processes that exchange messages: where to roll back to after a crash, which messages to deliver again, which checkpoints to delete, and the first moment when a condition held in every process. A history can be added to, trimmed and resumed, so one can run for months.
 
 Add it with `stet add PATH_TO_THIS_FOLDER local/cuts`, and then:
 
@@ -22,8 +22,9 @@ fn main() {
   }
 
   // If only process 1 crashed, process 0 may also stay where it is.
+  ends = history.ends()
   after_crash = history.latest_cut((process, position) => {
-    history.can_restore(process, position) or (process == 0 and position == history.logs[0].size)
+    history.can_restore(process, position) or (process == 0 and position == ends[0])
   })
 
   Console.print("{after_crash else []}")  // [4, 5]
@@ -34,41 +35,105 @@ demo/main.stet is a longer program.
 ## Logs and cuts
 A log is a list of `:local`, `:checkpoint`, `:send(id)` and `:receive(id)` entries. Processes are numbered from 0, in the order of their logs. An `Event` names one entry by its `process` and `index`. A `Message` has an `id`, the event that sent it, and the one that received it, if any did.
 
-A **cut** has a position for each log, which is the number of its entries that are inside the cut. So a checkpoint at index 1 is restored by position 2. Position 0 counts as a checkpoint too, and means starting over. A cut is **consistent** if all that's received inside it is sent inside it.
+A **cut** has a position for each log, which is the number of its entries that are inside the cut. So a checkpoint at index 1 is restored by position 2. A history's **start** counts as a checkpoint too. Until a trim it's 0 in every log, and means starting over. A cut is **consistent** if all that's received inside it is sent inside it.
 
 | Call | What it does |
 |-|-|
 | `History.new(logs)` | Accepts logs that could have happened. It fails with `:causal_loop(messages)`, `:sent_twice`, `:received_twice` or `:never_sent`. Each names the entries at fault, and prints as a sentence. |
+| `add(lists)` | Adds a list of entries to the end of each log. Missing lists add nothing, and extra ones are processes that join, from position 0. It fails as `new` does, and then changes nothing. |
+| `trim()` | Forgets every entry inside the rollback line, which becomes the start. |
+| `History.resume(start, carried, logs)` | Makes a history from a start, its carried messages in any order, and the entries from there on. It fails as `new` does, or with a `BadStart`: `:wrong_size`, `:not_inside`, `:same_id` or `:same_send`. |
+| `start`, `ends()`, `logs`, `carried` | The start, the end of each log, the kept entries, and the carried messages in the order of their sends. |
 | `rollback_line()` | Returns the latest consistent set of checkpoints, as a cut. |
-| `useless_checkpoints()` | Lists the checkpoints that are in no consistent set, even if every process takes one more at the end of its log. |
-| `earliest_cut(holds)` | Returns the earliest consistent cut where `holds(process, position)` is true of every process, or none. A condition may come and go. |
+| `useless_checkpoints()` | Lists the kept checkpoints that are in no consistent set, even if every process takes one more at the end of its log. |
+| `earliest_cut(holds)` | Returns the earliest consistent cut, from the start on, where `holds(process, position)` is true of every process, or none. A condition may come and go. |
 | `latest_cut(holds)` | The same, for the latest. |
-| `can_restore(process, position)` | Says whether a position is 0 or is just after a checkpoint. |
+| `can_restore(process, position)` | Says whether a position is the start or is just after a kept checkpoint. |
 | `is_consistent(cut)` | Says whether a cut is consistent. |
-| `in_flight(cut)` | Lists the messages that are sent inside a cut, and received after it or never. |
+| `in_flight(cut)` | Lists the messages that are sent inside a cut, and received after it or never. They may be carried ones. |
 
-The last two fail with a `BadCut` unless the cut has a position in every log.
+The last two fail with a `BadCut` unless the cut has a position in every log, from its start to its end. `add` and `resume` also fail with `:too_long` if a log would end past 2^56, the largest `Size`.
 
-Pass each log whole, from its start:
-- **Don't trim old entries.** A message whose receive was trimmed away looks lost, so `in_flight` lists it, and you'd deliver it twice. Position 0 would no longer mean starting over, either.
+Leave the entries where they are:
+- **Don't trim logs by hand.** A message whose receive was trimmed away looks lost, so `in_flight` lists it, and you'd deliver it twice. Use `trim` and `resume`.
 - **To delete a checkpoint, turn its entry into `:local`.** Taking it out would move every later entry.
 - **If a crash lost the end of a log,** a receive may be refused as `:never_sent`. Add each such send to the end of the crashed process's log, and the rollback line will undo its receive.
 
-A call takes time in proportion to the number of entries and processes, except that `useless_checkpoints` also sorts its answer. With two or three million entries, `History.new` takes about half a second, and a question about a tenth of a second or less. A condition may be asked about every position from 0 to the size of each log, so have it look its answer up, and not replay the log.
+`add` takes time in proportion to what's added and the number of processes. That's on average, since now and then a list has to move as it grows. Any other call takes time in proportion to the kept entries, carried messages and processes, except that `useless_checkpoints` also sorts its answer, and `resume` the carried messages. With two or three million entries, `History.new` takes about half a second, and a question about a tenth of a second or less. A condition may be asked about every position from the start to the end of each log, so have it look its answer up, and not replay the log.
 
 A program with `must not panic` and `must terminate` can make any of these calls. Those lines cover its conditions too, so have them look things up with `get`.
 
+## A running history
+This program saves to a file, which `stet needs --fix` allows in its package.stet.
+
+```stet
+import io
+import json { Json }
+import local/cuts { Carried, Cut, Entry, History }
+
+data Saved { start: Cut, carried: List<Carried>, logs: List<List<Entry>> }
+Saved is Json
+
+fn save(history: History) {
+  saved = Saved { start: history.start, carried: history.carried, logs: history.logs }
+  io.save("history.json", json.encode(saved))
+}
+
+fn run() {
+  var history = History.new([[:send("a"), :send("b"), :checkpoint], [:receive("a"), :checkpoint]])
+
+  // Add, trim and save as often as you like. Once it's saved, delete the logs up to history.ends().
+  history.add([[:receive("c"), :checkpoint], [:send("c"), :receive("b")]])
+  history.trim()
+  save(history)
+  Console.print("{history.start} {history.ends()}")  // [3, 2] [5, 4]
+}
+
+fn recover(logged_since_save: List<List<Entry>>) -> History {
+  saved = json.decode<Saved>(io.read("history.json"))
+  var crashed = History.resume(saved.start, saved.carried, saved.logs)
+  crashed.add(logged_since_save)
+
+  // Every process goes back to the rollback line, so the entries after it never happened.
+  crashed.trim()
+  history = History.resume(crashed.start, crashed.carried, crashed.logs.map(_ => List<Entry>()))
+  save(history)
+  history
+}
+
+fn main() {
+  run()
+
+  // After a crash, restore each process's checkpoint at the start, and deliver what's carried.
+  var history = recover([[:send("d")], [:receive("d")]])
+  Console.print("{history.start}")  // [3, 2]
+  for message in history.carried { Console.print(message.id) }  // b
+
+  history.add([[], [:receive("b")]])
+  Console.print("{history.ends()}")  // [3, 3]
+}
+```
+- **Nothing is renumbered.** Positions and indexes count from each log's true beginning, in answers, in problems and in what a condition is asked. Only `logs` begins at the start, so an event is at `logs[process][index - start[process]]`.
+- **A message that's in flight across the start is carried.** Its id and its send are remembered, so it can still be received, once, and can't be sent again. It's carried until a trim passes its receive, so a lost one is carried for good.
+- **Reuse of a forgotten id can't be detected.** Every other message that was sent inside the start is forgotten. Receiving its id is refused as `:never_sent`, but sending it again makes a new message, which a stray copy of the old one would be matched with. So give each message an id of its own.
+- **A trim is for good,** so add a `:checkpoint` only once that checkpoint is safely stored. It frees nothing while the rollback line stays where it is, as it does if a process stops taking checkpoints.
+- **A rollback undoes the entries after the line.** Delete them from your own logs too, and drop any message that they sent and that's still on its way.
+
 ## What's proved
-These hold for all logs, and are stated in terms of the entries that you pass in. The definitions are at the end of cuts.stet and src/problems.stet, and the rules that compare several calls are in proved.stet.
+These hold for all logs, and are stated in terms of the entries that you pass in. After a trim, they're about the cuts from the start on, the kept entries and the carried messages. The definitions are at the ends of cuts.stet and of the files in src/, and the rules that compare several calls are in proved.stet.
 - Logs are accepted exactly when they could have happened: no id is sent or received twice, every receive has a send, and all the entries can be put in one order that has each after its causes. So accepted logs have no causal loop. If logs are refused, the problem that's shown is really there.
+- An addition is accepted exactly when the grown logs could have happened and none would end past 2^56, and the history then has just those logs. Otherwise the problem that's shown is really there, and the history is exactly as it was.
+- A trim moves the start to the rollback line, keeps exactly the entries from there on, and carries exactly the messages in flight across it, in the order of their sends.
+- `resume` accepts exactly a start with a position for each log, carried sends inside it that share no id or send, and entries that `add` would accept after those. If it refuses, what it names is really wrong. Given a history's own start, carried messages in any order and entries, it makes a history with the same three. It also accepts a trimmed history's start and carried messages with empty logs, as after a rollback.
+- However you add, trim and resume, if you reuse no id, an addition is accepted exactly when the whole logs would accept it, and the rollback line is that of the whole logs. So are the useless checkpoints among those kept, and the consistency and messages in flight of every cut from the start on.
 - No cut that's returned includes an event without all its causes, however far back they're followed. An event's causes are the earlier entries of its log, the send of what it receives, and their causes in turn.
 - The rollback line is made of checkpoints, and keeps as much of every log as any consistent choice of checkpoints.
 - The earliest cut meets the condition, and no consistent cut that meets it is earlier in any log. It's none only if there's no such cut. The same goes for the latest, the other way around.
-- A condition is only asked about a process that exists, and a position from 0 to the size of its log. One search asks at most once about each.
-- `can_restore`, `is_consistent` and `in_flight` give exactly the answers above, with each message once. The last two refuse only cuts that don't fit the logs, and the `BadCut` has the real sizes, or a log that the cut really overruns.
+- A condition is only asked about a process that exists, and a position from the start to the end of its log. One search asks at most once about each.
+- `can_restore`, `is_consistent` and `in_flight` give exactly the answers above, with each message once. The last two refuse only cuts that don't fit the logs, and the `BadCut` has the real sizes, or a log that the cut really overruns, or one that it's really before the start of, with that start.
 - A checkpoint is listed as useless, once, exactly when no consistent cut passes through it whose other positions are checkpoints or ends of logs. It stays useless however the logs grow, even if processes join. One that isn't listed is in a consistent set if every process's next entry is a checkpoint. If they log other things first, it may still become useless.
 - If you turn any useless checkpoints into `:local` entries, the logs are still accepted, and the rollback line is the same as it would have been, now and however they grow. The other checkpoints are just as useless or usable as they would have been, so you can do it again.
-- Every call ends without a panic, provided that your condition does too and memory doesn't run out.
+- Every call ends without a panic, whatever numbers you pass, provided that your condition does too and memory doesn't run out.
 
 ### Where the proofs stop
 - The searches that take a condition are proved for one that's any set of positions (proved.stet). That stands for every condition that always returns. `stet prove` notes that a few lines of src/earliest.stet aren't proved where nothing calls them, but they are for proved.stet.
@@ -76,8 +141,8 @@ These hold for all logs, and are stated in terms of the entries that you pass in
 ## What's only tested
 - That taking useless checkpoints out of the logs altogether only shifts the rollback line's positions.
 - That adding the sends that a crash lost after a log's last checkpoint gives the same rollback line as the whole logs.
-- Which problem is shown when logs or a cut have several, and the wording of the error messages.
-- Speed, on histories of up to three million entries or half a million processes (test/large.stet).
-- That `stet add` warns of no guard or loop, that a program with those two `must` lines can be released, and that the example above prints what it says (test/importer.sh).
+- Which problem is shown when logs, a start or a cut have several, and the wording of the error messages.
+- Speed, on histories of up to three million entries, or half a million processes, additions or carried messages (test/large.stet). Memory was measured by hand: it stayed under 1 MB through ten million additions with a trim after each.
+- That `stet add` warns of no guard or loop, that a program with those two `must` lines can be released, and that the examples above print what they say (test/importer.sh).
 
 The tests also compare the answers with a slow model that tries every cut of small histories, follows each event's causes back, and runs the logs one entry at a time. No rule rests on a check at run time.

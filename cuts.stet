@@ -11,11 +11,18 @@ part src/adding, src/crossing, src/earliest, src/latest, src/links, src/loops, s
 part src/resuming, src/trimming, src/useless
 part src/adding_proof, src/causes_proof, src/trimming_proof, src/useless_proof
 
+import bytes { Bytes }
+import json { Json }
+
 // One line of a process's log. A send and a receive with the same id are the two ends of a message.
 pub type Entry = local | checkpoint | send(Text) | receive(Text)
 
 // Names an entry of a process's log. The index counts from the log's true beginning.
 pub data Event { process: Size, index: Size }
+
+// These let a caller save the carried messages. A type that's Shown has to ask for each format.
+Event is Bytes
+Event is Json
 
 // The receive is none if no log has one.
 pub data Message { id: Text, send: Event, receive: Event? }
@@ -128,9 +135,10 @@ pub spec fn whole(entries: [List<Entry>]) -> Logs {
   Logs { start: entries.map(_ => Size(0)), carried: [], entries }
 }
 
-// Every position is a Size.
+// Every position is a Size. If this or a `proved require` called code, even `Size.largest()`, an
+// importer's `must not panic` couldn't be proved.
 pub spec fn has_room(logs: Logs) -> Bool {
-  every process in 0..logs.count() { logs.end(process) <= Size.largest() }
+  every process in 0..logs.count() { logs.end(process) <= 1 << 56 }
 }
 
 pub spec fn has_event(logs: Logs, event: Event) -> Bool {

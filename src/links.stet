@@ -15,7 +15,7 @@ fn History.link(self, event: Event) -> Link {
 }
 
 fn History.message_of(self, send: Event) -> Message {
-  proved require has_event(@kept(), send) and @entry(send) is :send(_)
+  proved require has_event(@kept(), send) and @kept().entry(send) is :send(_)
   claim result.send == send and has_message(@kept(), result)
 
   :send(id) = @entry(send) else never

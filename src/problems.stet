@@ -85,7 +85,7 @@ pub spec fn has_problem(logs: Logs, problem: Problem) -> Bool {
     :never_sent(id, receive) => receives(logs, receive, id)
       and every event: Event { not sends(logs, event, id) }
     :causal_loop(messages) => is_loop(logs, messages)
-    :too_long(process) => process < logs.count() and logs.end(process) > Size.largest()
+    :too_long(process) => process < logs.count() and logs.end(process) > 1 << 56
   }
 }
 

@@ -1,5 +1,5 @@
 #!/bin/sh
-# Adds the package to a new project, as a user would, and runs the README's example there.
+# Adds the package to a new project, as a user would, and runs the README's examples there.
 set -eu
 
 package=$PWD
@@ -12,9 +12,17 @@ stet new . tool empty > /dev/null
 stet add "$package" local/cuts > added.txt 2>&1 || { cat added.txt; exit 1; }
 if grep -i -E 'unproved|panic|terminate' added.txt; then exit 1; fi
 
-sed -n '/^```stet$/,/^```$/p' "$package/README.md" | grep -v '^```' > src/main.stet
-stet run > printed.txt
+run_example() {
+  awk -v wanted="$1" '/^```$/ { on = 0 } on; /^```stet$/ { on = ++seen == wanted }' \
+    "$package/README.md" > src/main.stet
+  stet needs --fix > /dev/null
+  stet run > printed.txt
+}
+
+run_example 1
 printf '%s\n' '[2, 1]' 'ask' '[1, 3]' '[4, 5]' | diff - printed.txt
+run_example 2
+printf '%s\n' '[3, 2] [5, 4]' '[3, 2]' 'b' '[3, 3]' | diff - printed.txt
 
 # A condition may look its answer up in a list. The package's `must` lines ask no proof of that.
 cat > src/main.stet <<'END'
