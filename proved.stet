@@ -151,12 +151,6 @@ proof fn same_recoveries(logs: Logs, deleted: [Event], kept: Logs) {
   claim every cut: Cut {
     is_possible_recovery(kept, cut) == is_possible_recovery(logs, cut)
   }
-
-  prove every send: Event, receive: Event {
-    is_message(kept, send, receive) == is_message(logs, send, receive)
-  }
-
-  prove every cut: Cut { is_consistent_cut(kept, cut) == is_consistent_cut(logs, cut) }
 }
 
 // A running history is compared with one that has the whole logs. It begins as a trimmed form of
@@ -239,9 +233,10 @@ pub proof fn trimming_keeps_the_rollback_line(whole: History, running: History) 
   claim running.rollback_line() == whole.rollback_line()
 
   same_cuts(whole.kept(), running.kept())
+
+  // The start is a recovery, so the whole logs' line isn't before it, and is one of what's kept.
   prove is_within(running.start, whole.rollback_line())
   prove is_recovery(running.kept(), whole.rollback_line())
-  prove is_recovery(whole.kept(), running.rollback_line())
 }
 
 pub proof fn trimming_keeps_useless_checkpoints(whole: History, running: History) {

@@ -21,33 +21,10 @@ proof fn growth_keeps_head(logs: Logs, more: [List<Entry>], later: Logs, from: [
   }
 
   claim is_head(later, from, logs)
-
-  prove every event: Event { includes(later.start, event) == includes(logs.start, event) }
-  prove every event: Event {
-    has_event(logs, event) == (has_event(later, event) and includes(from, event))
-  }
-
-  prove every event: Event {
-    if has_event(logs, event) { logs.entry(event) == later.entry(event) }
-  }
 }
 
-// If an id is sent again after the cut, it's sent twice, so that's ruled out first.
+// The condition rules out a later send of an id that the earlier logs receive.
 proof fn head_can_be_replayed(later: Logs, cut: [Size], logs: Logs) {
   require is_head(later, cut, logs) and could_have_happened(logs)
   claim if are_matched(later) { can_replay(later, cut) and is_consistent_cut(later, cut) }
-
-  if are_matched(later) {
-    prove every send: Event, receive: Event {
-      is_message(logs, send, receive)
-        == (is_message(later, send, receive) and includes(cut, receive))
-    }
-
-    prove is_consistent_cut(later, cut)
-    prove every timeline: Timeline {
-      if is_timeline_of(logs, timeline) { can_replay(later, cut) }
-    } by {
-      prove is_replay(later, cut, timeline)
-    }
-  }
 }

@@ -116,10 +116,6 @@ proof fn full_replay_is_timeline(logs: Logs, cut: [Size]) {
   require can_replay(logs, cut) and cut.size == logs.count()
   require every process, position in cut { position == logs.end(process) }
   claim any timeline: Timeline { is_timeline_of(logs, timeline) }
-
-  prove every timeline: Timeline {
-    if is_replay(logs, cut, timeline) { is_timeline_of(logs, timeline) }
-  }
 }
 
 spec fn is_ring(logs: Logs, waits: [Wait]) -> Bool {

@@ -92,9 +92,5 @@ internal proof fn carried_order_is_ignored(logs: Logs, other: Logs) {
   claim could_have_happened(other) == could_have_happened(logs)
   claim every problem: Problem { has_problem(other, problem) == has_problem(logs, problem) }
 
-  prove every id: Text, event: Event { sends(other, event, id) == sends(logs, event, id) }
   prove every message: Message { has_message(other, message) == has_message(logs, message) }
-  prove every timeline: Timeline {
-    is_timeline_of(other, timeline) == is_timeline_of(logs, timeline)
-  }
 }

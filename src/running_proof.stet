@@ -24,13 +24,6 @@ proof fn same_cuts(logs: Logs, kept: Logs) {
     is_possible_recovery(kept, cut)
       == (is_possible_recovery(logs, cut) and is_within(kept.start, cut))
   }
-
-  trimming_keeps_the_rest(logs, kept)
-  prove every process: Int, position: Int {
-    if has_position(kept, process, position) {
-      is_restorable(kept, process, position) == is_restorable(logs, process, position)
-    }
-  }
 }
 
 // A possible recovery is still one if it's moved up to the start wherever it's before it.
@@ -49,7 +42,6 @@ proof fn same_useless(logs: Logs, kept: Logs) {
   } by {
     spec later = range_list(0, cut.size).map(process => max(cut[process], kept.start[process]))
     prove is_possible_recovery(logs, later)
-    prove is_possible_recovery(kept, later)
   }
 }
 
@@ -58,22 +50,13 @@ proof fn same_in_flight(logs: Logs, kept: Logs, cut: [Size]) {
   claim every message: Message {
     is_in_flight(kept, cut, message) == is_in_flight(logs, cut, message)
   }
-
-  trimming_keeps_the_rest(logs, kept)
 }
 
 proof fn trimming_twice(logs: Logs, kept: Logs, last: Logs) {
   require is_trimmed(logs, kept) and is_trimmed(kept, last) and are_matched(logs)
   claim is_trimmed(logs, last)
 
-  trimming_keeps_the_rest(logs, kept)
-  same_cuts(logs, kept)
   prove is_recovery(logs, last.start)
-  prove is_tail(logs, last.start, last.entries)
-  prove every id: Text {
-    is_received_in(logs, last.start, id)
-      == (is_received_in(logs, kept.start, id) or is_received_in(kept, last.start, id))
-  }
 }
 
 proof fn growing_both(logs: Logs, kept: Logs, more: [List<Entry>]) {
@@ -104,7 +87,6 @@ proof fn grown_is_trimmed(logs: Logs, kept: Logs, more: [List<Entry>], later: Lo
     if includes(rest.start, event) and has_event(later, event) { has_event(logs, event) }
   }
 
-  prove has_grown(logs, later)
   prove every event: Event { includes(rest.start, event) == includes(kept.start, event) }
   prove every id: Text, event: Event {
     if includes(kept.start, event) {
@@ -115,10 +97,6 @@ proof fn grown_is_trimmed(logs: Logs, kept: Logs, more: [List<Entry>], later: Lo
 
   prove is_tail(later, rest.start, rest.entries)
   prove is_consistent_cut(later, rest.start)
-  prove is_recovery(later, rest.start)
-  prove every id: Text {
-    is_received_in(later, rest.start, id) == is_received_in(logs, kept.start, id)
-  }
 }
 
 // The whole logs only have the forgotten messages besides, and nothing that's added mentions those.
@@ -128,19 +106,10 @@ proof fn new_ids_are_matched(logs: Logs, kept: Logs, more: [List<Entry>], later:
   claim are_matched(later)
 
   trimming_keeps_the_rest(logs, kept)
-  prove every process in 0..kept.count() { kept.end(process) == logs.end(process) }
   growth_adds(logs, more, later)
   growth_adds(kept, more, rest)
   prove every event: Event, entry: Entry {
     is_added(kept, more, event, entry) == is_added(logs, more, event, entry)
-  }
-
-  prove every id: Text, event: Event, send: Event {
-    if is_added(logs, more, event, :send(id)) { not sends(logs, send, id) }
-  }
-
-  prove every id: Text, event: Event {
-    if is_added(logs, more, event, :receive(id)) { not is_received_in(logs, kept.start, id) }
   }
 
   prove every id: Text, event: Event {
@@ -185,19 +154,12 @@ proof fn timelines_join(logs: Logs, later: Logs, rest: Logs) {
     }
   }
 
-  prove every cause: Event, effect: Event {
-    if has_event(logs, cause) and has_event(logs, effect) {
-      is_direct_cause(later, cause, effect) == is_direct_cause(logs, cause, effect)
-    }
-  }
-
   prove every first: Timeline, second: Timeline {
     if is_timeline_of(logs, first) and is_timeline_of(rest, second) {
       any all: Timeline { is_timeline_of(later, all) }
     }
   } by {
     spec inside = first.events.filter(event => includes(rest.start, event))
-    prove has_causes_first(logs, inside)
     prove has_causes_first(later, inside)
     prove has_causes_first(later, second.events)
     prove is_timeline_of(later, Timeline { events: inside + second.events })

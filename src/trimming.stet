@@ -62,12 +62,6 @@ fn History.carried_across(self, cut: [Size]) -> List<Carried> {
     }
   }
 
-  prove every later, message in crossing {
-    every earlier in 0..later {
-      is_before(crossing[earlier].send, message.send.process, message.send.index)
-    }
-  }
-
   crossing.map(message => Carried { id: message.id, send: message.send })
 }
 

@@ -28,14 +28,12 @@ internal proof fn trimmed_could_have_happened(logs: Logs, kept: Logs) {
   claim could_have_happened(kept)
 
   trimming_keeps_the_rest(logs, kept)
-  prove are_matched(kept)
   prove every timeline: Timeline {
     if is_timeline_of(logs, timeline) {
       any rest: Timeline { is_timeline_of(kept, rest) }
     }
   } by {
     spec events = timeline.events.filter(event => not includes(kept.start, event))
-    prove has_causes_first(logs, events)
     prove is_timeline_of(kept, Timeline { events })
   }
 }
