@@ -64,7 +64,7 @@ Leave the entries where they are:
 A program with `must not panic` and `must terminate` can make any of these calls. Those lines cover its conditions too, so have them look things up with `get`.
 
 ## A running history
-This program saves to a file, which `stet needs --fix` allows in its package.stet.
+This program saves to a file, which `stet needs --fix` allows in its package.stet. `Saved is Bytes` would work too.
 
 ```stet
 import io
