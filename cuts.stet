@@ -80,6 +80,7 @@ pub fn History.ends(self) -> Cut {
   List.filled_by(@logs.size, process => @end_of(process))
 }
 
+// A search that takes a condition can't use claims to prove an index, so it calls these instead.
 fn History.start_of(self, process: Size) -> Size {
   proved require process < @logs.size
 

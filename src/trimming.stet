@@ -13,8 +13,7 @@ pub fn History.trim(edit self) {
   line = @rollback_line()
   @carried = @carried_across(line)
 
-  // A list or a Map keeps its room when it's emptied, so these give the memory back.
-  spec logs = (old self).kept()
+  // A list would keep its room if its first items were removed, so each is replaced by a new one.
   for process, position in line {
     invariant @logs.size == line.size and every at, log in @logs {
       log == if at < process { (old @logs)[at][line[at] - @start[at]..] } else { (old @logs)[at] }
@@ -36,6 +35,7 @@ pub fn History.trim(edit self) {
   @messages.shrink_to_fit()
   @start = line
 
+  spec logs = (old self).kept()
   spec kept = Logs { start: @start, carried: @carried, entries: @logs }
   prove is_trimmed(logs, kept)
   proof trimming_keeps_the_rest(logs, kept)
