@@ -162,6 +162,7 @@ pub spec fn receives(logs: Logs, event: Event, id: Text) -> Bool {
 
 // Whether two events are the ends of one message.
 pub spec fn is_message(logs: Logs, send: Event, receive: Event) -> Bool {
+  opaque
   has_event(logs, receive) and logs.entry(receive) is :receive(id) and sends(logs, send, id)
 }
 
@@ -232,6 +233,7 @@ pub spec fn has_causes_first(logs: Logs, events: [Event]) -> Bool {
 }
 
 pub spec fn could_have_happened(logs: Logs) -> Bool {
+  opaque
   has_room(logs) and are_matched(logs) and any timeline: Timeline { is_timeline_of(logs, timeline) }
 }
 
@@ -315,6 +317,7 @@ pub spec fn are_in_order(messages: [Message]) -> Bool {
 }
 
 pub spec fn are_carried_in_order(carried: [Carried]) -> Bool {
+  opaque
   every later, message in carried {
     every earlier in 0..later {
       is_before(carried[earlier].send, message.send.process, message.send.index)

@@ -10,6 +10,10 @@ data Ends { send: Event, receive: Event? }
 
 fn History.link(self, event: Event) -> Link {
   proved require has_event(@kept(), event)
+  claim every other: Event {
+    (result == :sent_to(other)) == is_message(@kept(), event, other)
+      and (result == :received_from(other)) == is_message(@kept(), other, event)
+  }
 
   @links[event.process][event.index - @start[event.process]]
 }
@@ -151,6 +155,7 @@ fn lengthen(edit links: List<List<Link>>, entries: [List<Entry>]) {
 
 // The links are exactly the messages of the logs, seen from each end that's after the cut `from`.
 spec fn are_linked(logs: Logs, from: [Size], links: [List<Link>]) -> Bool {
+  opaque
   has_shape(logs, from, links)
     and has_true_links(logs, from, links)
     and every send: Event, receive: Event {
@@ -187,6 +192,7 @@ spec fn has_link(from: [Size], links: [List<Link>], event: Event, link: Link) ->
 
 // The Map has exactly the messages of the logs.
 spec fn are_indexed(logs: Logs, messages: Map<Text, Ends>) -> Bool {
+  opaque
   every id: Text, event: Event {
     is_send(messages.get(id), event) == sends(logs, event, id)
       and is_receive(messages.get(id), event) == receives(logs, event, id)

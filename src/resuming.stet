@@ -71,6 +71,7 @@ fn index_carried(start: [Size], carried: [Carried]) -> Map<Text, Ends> fails Bad
 
 // The start has a position for each log, and the messages could all have been sent inside it.
 pub spec fn is_start(start: [Size], carried: [Carried], log_count: Int) -> Bool {
+  opaque
   start.size == log_count and every later, message in carried {
     includes(start, message.send) and every earlier in 0..later {
       carried[earlier].id != message.id and carried[earlier].send != message.send
