@@ -1,7 +1,7 @@
 # Notes
 
 ## Open questions about the spec
-- **What if a log would grow past position 2^56?** That's the largest `Size`, so no answer could name a later position. Only a start that's passed to `resume` can get near it. The ticket doesn't list it as a reason to refuse, but says that no number makes a call panic. So here the resumption or addition is refused as `:too_long`.
+- **What if the checkpoints that a trim counts back to aren't consistent?** In `# !a # | ?a # #`, whose rollback line is [3, 3], 1 spare counts back to [1, 2], where a is received but not sent. The ticket would start there. But that would forget the receive and keep the send, so [1, 2] would be offered as a place to roll back to, and a would be listed as in flight and could be received twice. That breaks rules 1, 4 and 10. So on just those logs the start is the latest consistent set of checkpoints before the counted ones, here [1, 0]. No spare is lost, but a log can keep more than was asked for, and at worst the trim frees nothing.
 
 ## Rules that must always hold
 After a trim, these are about the cuts from the start on, and the entries and messages that are kept or carried.
@@ -16,6 +16,7 @@ After a trim, these are about the cuts from the start on, and the entries and me
 9. Every call ends without a panic, whatever numbers I pass, if my condition does.
 10. However I add, trim and resume, if I reuse no id, the rollback line is that of the whole logs. So are the useless checkpoints among those kept, and the consistency and messages in flight of every cut from the start on.
 11. A refused addition leaves the history exactly as it was.
+12. A trim never forgets a spare that I asked for. If a process could restore one of that many checkpoints before the rollback line, it still can afterward.
 
 ## Other rules
 - The start of a log counts as a checkpoint, so there's always a rollback line, though it may keep nothing.
@@ -23,6 +24,8 @@ After a trim, these are about the cuts from the start on, and the entries and me
 - A message has one receiver. A broadcast is a send for each receiver, and a message that the network delivered twice is refused.
 - A message may be lost, may overtake another, and may go to its own sender.
 - A carried message stays carried until a trim passes its receive, so a lost one is carried for good.
+- Every checkpoint before the rollback line counts as a spare, even a useless one.
+- The number of spares is a `Size`, as positions are, so it can't be negative.
 - Ids are compared byte for byte, across all the logs.
 - If logs or an addition have several problems, one is shown. A loop is looked for last, and the one that's shown may start at any of its messages, and may not be the shortest.
 - If an addition repeats a send or a receive that the history has, the history's is named first.
