@@ -2,25 +2,28 @@
 
 part of cuts
 
-// Forgets every entry inside the rollback line, which becomes the start. The messages in flight
-// across it are carried, and the others that were sent inside it are forgotten.
-pub fn History.trim(edit self) {
-  claim @start == (old self).rollback_line()
+// Moves the start to the rollback line, or `spares` checkpoints short of it in each log. If those
+// checkpoints aren't consistent, the start is the latest consistent set before them.
+//
+// Every entry inside the new start is forgotten. The messages in flight across it are carried, and
+// the others that were sent inside it are forgotten.
+pub fn History.trim(edit self, spares: Size = 0) {
+  claim if spares == 0 { @start == (old self).rollback_line() }
   claim is_trimmed((old self).kept(), @kept())
   claim never panics
   claim terminates
 
-  line = @rollback_line()
-  @carried = @carried_across(line)
+  cut = @start_with(spares)
+  @carried = @carried_across(cut)
 
   // A list would keep its room if its first items were removed, so each is replaced by a new one.
-  for process, position in line {
-    invariant @logs.size == line.size and every at, log in @logs {
-      log == if at < process { (old @logs)[at][line[at] - @start[at]..] } else { (old @logs)[at] }
+  for process, position in cut {
+    invariant @logs.size == cut.size and every at, log in @logs {
+      log == if at < process { (old @logs)[at][cut[at] - @start[at]..] } else { (old @logs)[at] }
     }
 
-    invariant @links.size == line.size and every at, row in @links {
-      row == if at < process { (old @links)[at][line[at] - @start[at]..] } else { (old @links)[at] }
+    invariant @links.size == cut.size and every at, row in @links {
+      row == if at < process { (old @links)[at][cut[at] - @start[at]..] } else { (old @links)[at] }
     }
 
     @logs[process] = @logs[process].split_off(position - @start[process])
@@ -29,11 +32,11 @@ pub fn History.trim(edit self) {
 
   @messages.retain((_, ends) => {
     receive = ends.receive else return true
-    not (line.get(receive.process) is some(position) and receive.index < position)
+    not (cut.get(receive.process) is some(position) and receive.index < position)
   })
 
   @messages.shrink_to_fit()
-  @start = line
+  @start = cut
 
   spec logs = (old self).kept()
   spec kept = Logs { start: @start, carried: @carried, entries: @logs }
@@ -44,6 +47,30 @@ pub fn History.trim(edit self) {
     has_link(@start, @links, event, link)
       == (has_link(old @start, old @links, event, link) and not includes(@start, event))
   }
+}
+
+fn History.start_with(self, spares: Size) -> Cut {
+  line = @rollback_line()
+  if spares == 0 { return line }
+
+  // Each log is counted on its own, so these may include a receive and not its send. A history that
+  // started there would forget the receive, and take the message to be in flight.
+  oldest = List.filled_by(line.size, process => @count_back(process, line[process], spares))
+  @latest_cut((process, position) => {
+    oldest.get(process) is some(most) and position <= most and @can_restore(process, position)
+  }) else never
+}
+
+// Returns the position that's `spares` checkpoints before `from`, or the start if there are too
+// few.
+fn History.count_back(self, process: Size, from: Size, spares: Size) -> Size {
+  var position = from, found = 0
+  while found < spares and position > @start[process] {
+    position -= 1
+    if @can_restore(process, position) { found += 1 }
+  }
+
+  position
 }
 
 fn History.carried_across(self, cut: [Size]) -> List<Carried> {
