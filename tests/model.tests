@@ -148,6 +148,22 @@ pub fn restore_points(log: [Entry]) -> List<Size> {
   points
 }
 
+// In each log, the position that's so many checkpoints before the line, or the start if it has too
+// few.
+pub fn counted_back(logs: [List<Entry>], start: Cut, line: Cut, spares: Size) -> Cut {
+  List.filled_by(logs.size, process => {
+    points = restore_points(logs[process]).filter(point => start[process] <= point <= line[process])
+    points.reversed().get(spares) else start[process]
+  })
+}
+
+// The latest consistent set of checkpoints whose positions are all allowed.
+pub fn latest_recovery(logs: [List<Entry>], is_allowed: fn(Size, Size) -> Bool) -> Cut? {
+  choices(logs, (process, position) => {
+    restore_points(logs[process]).has(position) and is_allowed(process, position)
+  }).max_by(cut => cut.sum())
+}
+
 // The checkpoints that aren't in any consistent set, even if every process takes one more now.
 pub fn useless_checkpoints(logs: [List<Entry>]) -> List<Event> {
   later = logs.map(log => log + [Entry.checkpoint])

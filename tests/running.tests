@@ -43,7 +43,18 @@ fn expect_cuts(history: History, logs: [List<Entry>], seed: Int) {
     == choices.max_by(cut => cut.sum())
 }
 
+// These logs are too long for the model to try every cut, so it only does the counting.
+fn start_after_trim(logs: [List<Entry>], start: Cut, spares: Size) -> Cut {
+  whole = History.new(logs)
+  counted = model.counted_back(logs, start, whole.rollback_line(), spares)
+  if model.is_consistent(logs, counted) { return counted }
+  whole.latest_cut((process, position) => {
+    position <= counted[process] and whole.can_restore(process, position)
+  }) else panic("the beginning is consistent")
+}
+
 test "a long run keeps the answers of its whole logs" {
+  spares: Size = each(0, 1, 3)
   var rng = random.new(1), carried = 0, useless = 0
   for seed in 0..60 {
     var earlier = random_run(seed, 2 + seed % 4, 0), history = History.new(earlier)
@@ -52,8 +63,8 @@ test "a long run keeps the answers of its whole logs" {
       logs = random_run(seed, 2 + seed % 4, steps)
       history.add(added_since(earlier, logs))
       if rng.chance(0.5) {
-        history.trim()
-        start = History.new(logs).rollback_line()
+        history.trim(spares)
+        start = start_after_trim(logs, start, spares)
       }
 
       if rng.chance(0.3) { history = resumed(history, edit rng) }
@@ -72,17 +83,18 @@ test "every cut of a small run that was trimmed halfway gets the model's answers
   earlier = random_run(seed, 1 + seed % 3, 10)
   logs = random_run(seed, 1 + seed % 3, 18)
   var history = History.new(earlier), rng = random.new(1)
-  history.trim()
+  history.trim(each(0, 1))
   history.add(added_since(earlier, logs))
   expect_cuts(if seed % 2 == 0 { history } else { resumed(history, edit rng) }, logs, seed)
 }
 
 test "an id is free again exactly when its message is forgotten" {
+  spares: Size = each(0, 1)
   var rng = random.new(1), reused = 0
   for _ in 0..200 {
     var history = History.new([]), logs = copy history.logs, start: Cut = []
     var seen = Set<Text>()
-    for _ in 0..30 {
+    for _ in 0..30 * (1 + spares) {  // With a spare, it takes longer for an id to be forgotten.
       more = random_entries(edit rng)
       grown = model.grown(logs, more)
       history.add(more) catch problem {
@@ -97,9 +109,10 @@ test "an id is free again exactly when its message is forgotten" {
         seen.add(message.id)
       }
 
-      start = History.new(grown).rollback_line()
+      start.grow_to(grown.size, 0)
+      start = start_after_trim(grown, start, spares)
       logs = model.with_ids_forgotten(grown, start)
-      history.trim()
+      history.trim(spares)
       if rng.chance(0.3) { history = resumed(history, edit rng) }
       expect_kept(history, logs, start)
     }

@@ -1,5 +1,7 @@
 import cuts { Carried, Cut, History }
-import ./samples { at, parse }
+import random
+import ./model
+import ./samples { added_since, at, parse, random_run }
 
 const three_rounds = "!a # !b # !c # | ?a # ?b # ?c #"
 
@@ -97,4 +99,43 @@ test "a useless checkpoint counts as a spare" {
   history = trimmed("# # ?a # !b # | !a ?b #", 1)
   expect history.useless_checkpoints() == [at(0, 3)] and history.can_restore(0, 4)
   expect history.start == [2, 0]
+}
+
+test "each trim starts at the counted checkpoints, or else at the latest consistent ones before them" {
+  var rng = random.new(1), moved = 0, clashes = 0
+  for seed in 0..150 {
+    var earlier = random_run(seed, 2 + seed % 2, 0), history = History.new(earlier)
+    for steps in [10, 16, 22] {
+      logs = random_run(seed, 2 + seed % 2, steps)
+      history.add(added_since(earlier, logs))
+      spares = rng.below(4)
+      line = model.latest_recovery(logs, (_, _) => true) else panic("there's always a line")
+      counted = model.counted_back(logs, history.start, line, spares)
+      if spares > 0 and counted != history.start { moved += 1 }
+
+      history.trim(spares)
+      if model.is_consistent(logs, counted) {
+        expect history.start == counted
+      } else {
+        clashes += 1
+        expect model.latest_recovery(logs, (process, position) => position <= counted[process])
+          == history.start
+      }
+
+      earlier = logs
+    }
+  }
+
+  expect moved > 100 and clashes > 10
+}
+
+test "with a spare, a damaged checkpoint on the line costs no more than if nothing were trimmed" {
+  seed = each(0..150)
+  logs = random_run(seed, 2 + seed % 2, 20)
+  var history = History.new(logs)
+  history.trim(1)
+  for damaged, lost in history.rollback_line() {
+    expect line_without(history, (damaged, lost))
+      == model.latest_recovery(logs, (process, position) => process != damaged or position != lost)
+  }
 }
