@@ -22,16 +22,33 @@ fn load(name: Str, take logs: List<List<Entry>>) -> History {
 }
 
 // Each checkpoint of two processes is between a receive and a send that the other can't separate.
-fn dominoes() {
+fn domino_logs() -> (List<Entry>, List<Entry>) {
   var asker = List<Entry>(), server = List<Entry>()
   for round in 0..size {
     asker.append([:send("ask {round}"), :receive("reply {round}"), :checkpoint])
     server.append([:receive("ask {round}"), :checkpoint, :send("reply {round}")])
   }
 
+  (asker, server)
+}
+
+fn dominoes() {
+  (asker, server) = domino_logs()
   history = load("dominoes", [asker, server])
   confirm("rollback_line", () => history.rollback_line() == [0, 0])
   confirm("useless_checkpoints", () => history.useless_checkpoints().size == 2 * size - 1)
+}
+
+// Only the last checkpoints are consistent, so a spare takes the start back through all the others.
+fn spare_dominoes() {
+  (asker, server) = domino_logs()
+  var history = load("dominoes and a line", [asker, server + [Entry.checkpoint]])
+  for spares in [1, Size.largest()] {
+    confirm("trim with {spares.with_noun("spare", "spares")}", () => {
+      history.trim(spares)
+      history.start == [0, 0] and history.rollback_line() == history.ends()
+    })
+  }
 }
 
 // Each process waits for the next, and the last waits for the first if the ring is closed.
@@ -98,11 +115,11 @@ fn chatter() {
 }
 
 // One message and two checkpoints are added at a time.
-fn keep_running(trims: Bool) -> History {
+fn keep_running(trims: Bool, spares: Size = 0) -> History {
   var history = History.new([[], []])
   for round in 0..size {
     history.add([[:send("m{round}"), :checkpoint], [:receive("m{round}"), :checkpoint]])
-    if trims { history.trim() }
+    if trims { history.trim(spares) }
   }
 
   history
@@ -115,6 +132,11 @@ fn running() {
     history.rollback_line() == [2 * size, 2 * size]
       and history.logs.all(log => log.is_empty())
       and history.carried.is_empty()
+  })
+
+  confirm("add and trim with 3 spares", () => {
+    history = keep_running(true, spares: 3)
+    history.start == [999_994, 999_994] and history.logs.all(log => log.size == 6)
   })
 
   var history = History.new([])
@@ -135,6 +157,15 @@ fn running() {
   confirm("trim", () => {
     history.trim()
     history.start == [2 * size, 2 * size]
+  })
+}
+
+// Many processes have three checkpoints each.
+fn crowd() {
+  var history = load("a crowd", List.filled(size, List.filled(3, Entry.checkpoint)))
+  confirm("trim with 1 spare", () => {
+    history.trim(1)
+    history.start.all(position => position == 2)
   })
 }
 
@@ -160,8 +191,10 @@ fn backlog() {
 
 fn main() {
   dominoes()
+  spare_dominoes()
   relay()
   chatter()
   running()
+  crowd()
   backlog()
 }
