@@ -4,11 +4,11 @@ part src/running_proof
 
 import ./cuts {
   BadStart, Carried, Cut, Entry, Event, History, Logs, Message, Problem, Timeline, are_matched,
-  carried_order_is_ignored, could_have_happened, crosses, fits, grown, has_causes_first, has_event,
-  has_position, has_room, includes, is_consistent_cut, is_direct_cause, is_in_flight, is_message,
-  is_possible_recovery, is_received_in, is_recovery, is_restorable, is_tail, is_timeline_of,
-  is_trimmed, is_useless, is_within, receives, sends, trimmed_could_have_happened,
-  trimming_keeps_the_rest,
+  carried_order_is_ignored, checkpoints_between, could_have_happened, crosses, fits, grown,
+  has_causes_first, has_event, has_position, has_room, includes, is_consistent_cut, is_counted_back,
+  is_direct_cause, is_in_flight, is_latest_start, is_message, is_possible_recovery, is_received_in,
+  is_recovery, is_restorable, is_tail, is_timeline_of, is_trimmed, is_useless, is_within,
+  keeps_spares, receives, sends, trimmed_could_have_happened, trimming_keeps_the_rest,
 }
 
 // A function that takes a condition is proved for the conditions that the package passes to it.
@@ -159,12 +159,12 @@ pub proof fn a_history_begins_whole(history: History) {
   claim is_trimmed(history.kept(), history.kept())
 }
 
-pub fn trim_one(whole: History, edit running: History) {
+pub fn trim_one(whole: History, edit running: History, spares: Size) {
   proved require is_trimmed(whole.kept(), running.kept())
   claim is_trimmed(whole.kept(), running.kept())
 
   spec before = running.kept()
-  running.trim()
+  running.trim(spares)
   proof trimming_twice(whole.kept(), before, running.kept())
 }
 
@@ -259,4 +259,56 @@ pub proof fn trimming_keeps_later_cuts(whole: History, running: History, cut: Cu
 
   same_cuts(whole.kept(), running.kept())
   same_in_flight(whole.kept(), running.kept(), cut)
+}
+
+pub fn trim_with_spares(edit history: History, spares: Size) {
+  spec logs = (old history).kept()
+  spec line = (old history).rollback_line()
+
+  // It starts at the checkpoints that are counted back from the line, whenever they're consistent.
+  claim every counted: Cut {
+    if is_consistent_cut(logs, counted) and are_counted_back(logs, line, spares, counted) {
+      history.start == counted
+    }
+  }
+
+  // It never forgets the checkpoint on the line, or one of that many before it.
+  claim every process: Size, position: Size {
+    if (old history).can_restore(process, position)
+        and position <= line[process]
+        and range_list(position, line[process]).count(at => is_restorable(logs, process, at))
+          <= spares {
+      history.can_restore(process, position)
+    }
+  }
+
+  history.trim(spares)
+  proof latest_start_is_counted(logs, spares, history.start)
+}
+
+pub spec fn are_counted_back(logs: Logs, line: [Size], spares: Int, cut: [Size]) -> Bool {
+  cut.size == line.size and every process, position in cut {
+    is_counted_back(logs, process, line[process], spares, position)
+  }
+}
+
+// Unless a checkpoint at the start is damaged, there's a line without the damaged ones, and it's
+// that of the whole logs.
+pub fn trimming_keeps_the_fallback(
+  whole: History,
+  running: History,
+  damaged: Set<(Size, Size)>,
+) -> (Cut?, Cut?) {
+  proved require is_trimmed(whole.kept(), running.kept())
+  proved require every process, position in running.start { not damaged.has((process, position)) }
+  claim result.0 is not none and result.0 == result.1
+
+  proof same_cuts(whole.kept(), running.kept())
+  (line_without(whole, damaged), line_without(running, damaged))
+}
+
+fn line_without(history: History, damaged: Set<(Size, Size)>) -> Cut? {
+  history.latest_cut((process, position) => {
+    history.can_restore(process, position) and not damaged.has((process, position))
+  })
 }

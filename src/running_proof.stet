@@ -165,3 +165,23 @@ proof fn timelines_join(logs: Logs, later: Logs, rest: Logs) {
     prove is_timeline_of(later, Timeline { events: inside + second.events })
   }
 }
+
+proof fn latest_start_is_counted(logs: Logs, spares: Int, start: [Size]) {
+  claim every line: Cut, counted: Cut {
+    if is_latest_start(logs, line, spares, start)
+        and is_consistent_cut(logs, counted)
+        and are_counted_back(logs, line, spares, counted) {
+      start == counted
+    }
+  } by {
+    prove every process in 0..line.size, position in 0..counted[process] {
+      if is_restorable(logs, process, position) {
+        checkpoints_between(logs, process, position, line[process])
+          > checkpoints_between(logs, process, counted[process], line[process])
+      }
+    }
+
+    prove is_recovery(logs, counted) and keeps_spares(logs, line, spares, counted)
+    prove is_within(counted, start) and is_within(start, counted)
+  }
+}

@@ -9,6 +9,7 @@ part of cuts
 // the others that were sent inside it are forgotten.
 pub fn History.trim(edit self, spares: Size = 0) {
   claim if spares == 0 { @start == (old self).rollback_line() }
+  claim is_latest_start((old self).kept(), (old self).rollback_line(), spares, @start)
   claim is_trimmed((old self).kept(), @kept())
   claim never panics
   claim terminates
@@ -43,6 +44,11 @@ pub fn History.trim(edit self, spares: Size = 0) {
   prove is_trimmed(logs, kept)
   proof trimming_keeps_the_rest(logs, kept)
   proof trimmed_could_have_happened(logs, kept)
+  prove every id: Text {
+    @messages.get(id)
+      == if is_received_in(logs, @start, id) { none } else { (old @messages).get(id) }
+  }
+
   prove every event: Event, link: Link {
     has_link(@start, @links, event, link)
       == (has_link(old @start, old @links, event, link) and not includes(@start, event))
@@ -50,6 +56,9 @@ pub fn History.trim(edit self, spares: Size = 0) {
 }
 
 fn History.start_with(self, spares: Size) -> Cut {
+  claim if spares == 0 { result == @rollback_line() }
+  claim is_latest_start(@kept(), @rollback_line(), spares, result)
+
   line = @rollback_line()
   if spares == 0 { return line }
 
@@ -64,8 +73,16 @@ fn History.start_with(self, spares: Size) -> Cut {
 // Returns the position that's `spares` checkpoints before `from`, or the start if there are too
 // few.
 fn History.count_back(self, process: Size, from: Size, spares: Size) -> Size {
+  proved require is_restorable(@kept(), process, from)
+  claim is_counted_back(@kept(), process, from, spares, result)
+
   var position = from, found = 0
   while found < spares and position > @start[process] {
+    invariant @start[process] <= position <= from
+    invariant found == checkpoints_between(@kept(), process, position, from) and found <= spares
+    invariant found < spares or is_restorable(@kept(), process, position)
+    decreases position
+
     position -= 1
     if @can_restore(process, position) { found += 1 }
   }
@@ -90,6 +107,50 @@ fn History.carried_across(self, cut: [Size]) -> List<Carried> {
   }
 
   crossing.map(message => Carried { id: message.id, send: message.send })
+}
+
+// How many positions the process can restore, counting `from` but not `to`.
+pub spec fn checkpoints_between(logs: Logs, process: Int, from: Int, to: Int) -> Int {
+  claim result >= 0
+  decreases to - from
+
+  if from >= to { return 0 }
+  rest = checkpoints_between(logs, process, from + 1, to)
+  if is_restorable(logs, process, from) { rest + 1 } else { rest }
+}
+
+// The position is that many checkpoints before `from`, or is the start of a log that has too few.
+pub spec fn is_counted_back(
+  logs: Logs,
+  process: Int,
+  from: Int,
+  spares: Int,
+  position: Int,
+) -> Bool {
+  count = checkpoints_between(logs, process, position, from)
+  is_restorable(logs, process, position)
+    and position <= from
+    and (count == spares or (count < spares and position == logs.start[process]))
+}
+
+// The cut isn't past the line in any log, nor past any of that many checkpoints before it.
+pub spec fn keeps_spares(logs: Logs, line: [Size], spares: Int, cut: [Size]) -> Bool {
+  is_within(cut, line) and every process in 0..line.size, position: Int {
+    if is_restorable(logs, process, position)
+        and checkpoints_between(logs, process, position, line[process]) <= spares {
+      cut[process] <= position
+    }
+  }
+}
+
+// The latest consistent set of checkpoints that keeps the spares.
+pub spec fn is_latest_start(logs: Logs, line: [Size], spares: Int, start: [Size]) -> Bool {
+  opaque
+  is_recovery(logs, start) and keeps_spares(logs, line, spares, start) and every other: Cut {
+    if is_recovery(logs, other) and keeps_spares(logs, line, spares, other) {
+      is_within(other, start)
+    }
+  }
 }
 
 // What's kept starts at a consistent set of checkpoints, and carries what's in flight across that.
