@@ -312,3 +312,19 @@ fn line_without(history: History, damaged: Set<(Size, Size)>) -> Cut? {
     history.can_restore(process, position) and not damaged.has((process, position))
   })
 }
+
+// Every process goes back to a consistent set of checkpoints, and the spares before it are kept.
+pub fn roll_back_to(crashed: History, cut: Cut) -> History fails BadStart | Problem {
+  proved require is_recovery(crashed.kept(), cut)
+  claim succeeds and result.start == crashed.start and result.rollback_line() == cut
+  claim succeeds and every id: Text, send: Event {
+    crosses(result.kept(), cut, id, send) == crosses(crashed.kept(), cut, id, send)
+  }
+
+  logs = List.filled_by(cut.size, process => {
+    copy crashed.logs[process][..cut[process] - crashed.start[process]]
+  })
+
+  proof undoing_keeps_the_rest(crashed.kept(), cut, Logs { ..crashed.kept(), entries: logs })
+  History.resume(crashed.start, crashed.carried, logs)
+}
