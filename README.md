@@ -42,6 +42,7 @@ A **cut** has a position for each log, which is the number of its entries that a
 | `History.new(logs)` | Accepts logs that could have happened. It fails with `:causal_loop(messages)`, `:sent_twice`, `:received_twice` or `:never_sent`. Each names the entries at fault, and prints as a sentence. |
 | `add(lists)` | Adds a list of entries to the end of each log. Missing lists add nothing, and extra ones are processes that join, from position 0. It fails as `new` does, and then changes nothing. |
 | `trim()` | Forgets every entry inside the rollback line, which becomes the start. |
+| `trim(spares)` | The same, but keeps that many checkpoints before the line in each log. See [Spare checkpoints](#spare-checkpoints). |
 | `History.resume(start, carried, logs)` | Makes a history from a start, its carried messages in any order, and the entries from there on. It fails as `new` does, or with a `BadStart`: `:wrong_size`, `:not_inside`, `:same_id` or `:same_send`. |
 | `start`, `ends()`, `logs`, `carried` | The start, the end of each log, the kept entries, and the carried messages in the order of their sends. |
 | `rollback_line()` | Returns the latest consistent set of checkpoints, as a cut. |
@@ -116,14 +117,56 @@ fn main() {
 - **Nothing is renumbered.** Positions and indexes count from each log's true beginning, in answers, in problems and in what a condition is asked. Only `logs` begins at the start, so an event is at `logs[process][index - start[process]]`.
 - **A message that's in flight across the start is carried.** Its id and its send are remembered, so it can still be received, once, and can't be sent again. It's carried until a trim passes its receive, so a lost one is carried for good.
 - **Reuse of a forgotten id can't be detected.** Every other message that was sent inside the start is forgotten. Receiving its id is refused as `:never_sent`, but sending it again makes a new message, which a stray copy of the old one would be matched with. So give each message an id of its own.
-- **A trim is for good,** so add a `:checkpoint` only once that checkpoint is safely stored. It frees nothing while the rollback line stays where it is, as it does if a process stops taking checkpoints.
+- **A trim is for good,** so add a `:checkpoint` only once that checkpoint is safely stored. Trimming the same way again frees nothing while the rollback line stays where it is, as it does if a process stops taking checkpoints.
 - **A rollback undoes the entries after the line.** Delete them from your own logs too, and drop any message that they sent and that's still on its way.
+
+## Spare checkpoints
+In case a checkpoint on the rollback line won't load, give each trim a number of spares. In each log, the new start is that many checkpoints before the line. The present start counts as one, and a log that has too few keeps the start that it has. The number isn't remembered, so one plain `trim()` forgets them all.
+
+```stet
+import local/cuts { History }
+
+fn main() {
+  var history = History.new([
+    [:send("a"), :checkpoint, :send("b"), :checkpoint, :send("c"), :checkpoint],
+    [:receive("a"), :checkpoint, :checkpoint, :receive("b"), :receive("c"), :checkpoint],
+  ])
+
+  history.trim(spares: 2)
+  Console.print("{history.start} {history.rollback_line()}")  // [2, 2] [6, 6]
+
+  // Process 0's checkpoint at position 6 won't load. If another won't, add it and search again.
+  var damaged = Set<(Size, Size)>()
+  damaged.add((0, 6))
+  found = history.latest_cut((process, position) => {
+    history.can_restore(process, position) and not damaged.has((process, position))
+  })
+
+  cut = found else return Log.line("There's no consistent set of checkpoints left.")
+  Console.print("{cut}")  // [4, 3]
+
+  // Once they've all loaded, undo the entries after that cut, and deliver what's in flight.
+  logs = List.filled_by(cut.size, process => {
+    copy history.logs[process][..cut[process] - history.start[process]]
+  })
+
+  history = History.resume(history.start, history.carried, logs)
+  for message in history.in_flight(cut) { Console.print(message.id) }  // b
+  Console.print("{history.start} {history.ends()}")  // [2, 2] [4, 3]
+}
+```
+- **Roll back this way even if nothing is damaged,** and then save. `recover` above forgets the spares, and if you gave its trim a number, it would roll every process back to its oldest one.
+- **A trim may keep more than you asked for.** The start has to be consistent. If the checkpoints that it counts back to include a receive and not its send, it's the latest consistent set before them. At worst it doesn't move. For example, a process that stops taking checkpoints holds back any other that received what it sent after its oldest spare. A trim with fewer spares may get past that.
+- **Only delete a checkpoint's file once its position is before `start`,** however many files that leaves. The search may choose any from there on, and it has an answer so long as none at the start is damaged.
+- **A damaged checkpoint still counts as a spare** while its entry is kept. To stop that, resume with the entry turned into `:local`.
 
 ## What's proved
 These hold for all logs, and are stated in terms of the entries that you pass in. After a trim, they're about the cuts from the start on, the kept entries and the carried messages. The definitions are at the ends of cuts.stet and of the files in src/, and the rules that compare several calls are in proved.stet.
 - Logs are accepted exactly when they could have happened: no id is sent or received twice, every receive has a send, and all the entries can be put in one order that has each after its causes. So accepted logs have no causal loop. If logs are refused, the problem that's shown is really there.
 - An addition is accepted exactly when the grown logs could have happened and none would end past 2^56, and the history then has just those logs. Otherwise the problem that's shown is really there, and the history is exactly as it was.
-- A trim moves the start to the rollback line, keeps exactly the entries from there on, and carries exactly the messages in flight across it, in the order of their sends.
+- A trim with no spares moves the start to the rollback line. With spares, it moves it to the checkpoints that are counted back from the line if those are consistent, and in any case to the latest consistent set that keeps the spares. It keeps exactly the entries from there on, and carries exactly the messages in flight across it, in the order of their sends.
+- A trim never forgets a spare that you asked for. If a process could restore one of that many checkpoints before the rollback line, it still can afterward.
+- Unless a checkpoint at the start is damaged, the search above finds a cut, and it's the one that the whole logs would give. Undoing the entries after it, as above, is accepted, keeps the start, makes that cut the rollback line, and leaves the same messages in flight across it.
 - `resume` accepts exactly a start with a position for each log, carried sends inside it that share no id or send, and entries that `add` would accept after those. If it refuses, what it names is really wrong. Given a history's own start, carried messages in any order and entries, it makes a history with the same three. It also accepts a trimmed history's start and carried messages with empty logs, as after a rollback.
 - However you add, trim and resume, if you reuse no id, an addition is accepted exactly when the whole logs would accept it, and the rollback line is that of the whole logs. So are the useless checkpoints among those kept, and the consistency and messages in flight of every cut from the start on.
 - No cut that's returned includes an event without all its causes, however far back they're followed. An event's causes are the earlier entries of its log, the send of what it receives, and their causes in turn.

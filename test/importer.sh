@@ -23,6 +23,8 @@ run_example 1
 printf '%s\n' '[2, 1]' 'ask' '[1, 3]' '[4, 5]' | diff - printed.txt
 run_example 2
 printf '%s\n' '[3, 2] [5, 4]' '[3, 2]' 'b' '[3, 3]' | diff - printed.txt
+run_example 3
+printf '%s\n' '[2, 2] [6, 6]' '[4, 3]' 'b' '[2, 2] [4, 3]' | diff - printed.txt
 
 # A condition may look its answer up in a list. The package's `must` lines ask no proof of that.
 cat > src/main.stet <<'END'
@@ -59,6 +61,8 @@ fn main() {
   Console.print("{history.in_flight([1, 0])}")
   _ = history.in_flight([3, 0]) catch fault { Console.print("{fault}") }
   _ = History.new([[:receive("a")]]) catch problem { Console.print("{problem}") }
+  history.trim(spares: 1)
+  Console.print("{history.start}")
   history.trim()
   Console.print("{History.resume(history.start, history.carried, history.logs).start}")
 }
@@ -82,5 +86,6 @@ true
 [a is sent at entry 0 of log 0 and received at entry 0 of log 1]
 the cut is past the end of log 0
 message a is received at entry 0 of log 0, but no log sends it
+[0, 0]
 [2, 2]
 END
