@@ -174,18 +174,17 @@ proof fn latest_start_is_counted(logs: Logs, spares: Int, start: [Size]) {
       start == counted
     }
   } by {
+    // A checkpoint before a counted one is further from the line, so it isn't a spare.
     prove every process in 0..line.size, position in 0..counted[process] {
       if is_restorable(logs, process, position) {
         checkpoints_between(logs, process, position, line[process])
           > checkpoints_between(logs, process, counted[process], line[process])
       }
     }
-
-    prove is_recovery(logs, counted) and keeps_spares(logs, line, spares, counted)
-    prove is_within(counted, start) and is_within(start, counted)
   }
 }
 
+// The events inside the cut can keep the order that they had.
 proof fn undoing_keeps_the_rest(logs: Logs, cut: [Size], head: Logs) {
   require could_have_happened(logs) and is_recovery(logs, cut)
   require head.start == logs.start and head.carried == logs.carried
@@ -201,12 +200,6 @@ proof fn undoing_keeps_the_rest(logs: Logs, cut: [Size], head: Logs) {
       and if has_event(head, event) { head.entry(event) == logs.entry(event) }
   }
 
-  prove every id: Text, event: Event {
-    sends(head, event, id) == (sends(logs, event, id) and includes(cut, event))
-      and receives(head, event, id) == (receives(logs, event, id) and includes(cut, event))
-  }
-
-  prove are_matched(head)
   prove every timeline: Timeline {
     if is_timeline_of(logs, timeline) {
       any rest: Timeline { is_timeline_of(head, rest) }

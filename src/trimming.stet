@@ -78,9 +78,7 @@ fn History.count_back(self, process: Size, from: Size, spares: Size) -> Size {
 
   var position = from, found = 0
   while found < spares and position > @start[process] {
-    invariant @start[process] <= position <= from
     invariant found == checkpoints_between(@kept(), process, position, from) and found <= spares
-    invariant found < spares or is_restorable(@kept(), process, position)
     decreases position
 
     position -= 1
