@@ -161,25 +161,42 @@ fn main() {
 - **A damaged checkpoint still counts as a spare** while its entry is kept. To stop that, resume with the entry turned into `:local`.
 
 ## What's proved
-These hold for all logs, and are stated in terms of the entries that you pass in. After a trim, they're about the cuts from the start on, the kept entries and the carried messages. The definitions are at the ends of cuts.stet and of the files in src/, and the rules that compare several calls are in proved.stet.
-- Logs are accepted exactly when they could have happened: no id is sent or received twice, every receive has a send, and all the entries can be put in one order that has each after its causes. So accepted logs have no causal loop. If logs are refused, the problem that's shown is really there.
-- An addition is accepted exactly when the grown logs could have happened and none would end past 2^56, and the history then has just those logs. Otherwise the problem that's shown is really there, and the history is exactly as it was.
-- A trim with no spares moves the start to the rollback line. With spares, it moves it to the checkpoints that are counted back from the line if those are consistent, and in any case to the latest consistent set that keeps the spares. It keeps exactly the entries from there on, and carries exactly the messages in flight across it, in the order of their sends.
-- A trim never forgets a spare that you asked for. If a process could restore one of that many checkpoints before the rollback line, it still can afterward.
-- Unless a checkpoint at the start is damaged, the search above finds a cut, and it's the one that the whole logs would give. Undoing the entries after it, as above, is accepted, keeps the start, makes that cut the rollback line, and leaves the same messages in flight across it.
-- `resume` accepts exactly a start with a position for each log, carried sends inside it that share no id or send, and entries that `add` would accept after those. If it refuses, what it names is really wrong. Given a history's own start, carried messages in any order and entries, it makes a history with the same three. It also accepts a trimmed history's start and carried messages with empty logs, as after a rollback.
-- However you add, trim and resume, if you reuse no id, an addition is accepted exactly when the whole logs would accept it, and the rollback line is that of the whole logs. So are the useless checkpoints among those kept, and the consistency and messages in flight of every cut from the start on.
+These hold for all logs. After a trim, they're about the cuts from the start on, the kept entries and the carried messages.
+
+**Accepting logs**
+- Logs are accepted exactly when they could have happened: no id is sent or received twice, every receive has a send, and all the entries can be put in one order that has each after its causes. So accepted logs have no causal loop.
+- An addition is accepted exactly when the longer logs could have happened and none would end past 2^56. The history then has just those logs. A refused addition changes nothing.
+- `resume` is accepted exactly when the start has a position for each log, the carried messages were sent inside the start and share no id or send, and `add` would accept the entries.
+- Whenever logs, an addition, a start or a cut are refused, the problem that you're shown is really there.
+
+**Answers**
 - No cut that's returned includes an event without all its causes, however far back they're followed. An event's causes are the earlier entries of its log, the send of what it receives, and their causes in turn.
 - The rollback line is made of checkpoints, and keeps as much of every log as any consistent choice of checkpoints.
-- The earliest cut meets the condition, and no consistent cut that meets it is earlier in any log. It's none only if there's no such cut. The same goes for the latest, the other way around.
-- A condition is only asked about a process that exists, and a position from the start to the end of its log. One search asks at most once about each.
-- `can_restore`, `is_consistent` and `in_flight` give exactly the answers above, with each message once. The last two refuse only cuts that don't fit the logs, and the `BadCut` has the real sizes, or a log that the cut really overruns, or one that it's really before the start of, with that start.
-- A checkpoint is listed as useless, once, exactly when no consistent cut passes through it whose other positions are checkpoints or ends of logs. It stays useless however the logs grow, even if processes join. One that isn't listed is in a consistent set if every process's next entry is a checkpoint. If they log other things first, it may still become useless.
-- If you turn any useless checkpoints into `:local` entries, the logs are still accepted, and the rollback line is the same as it would have been, now and however they grow. The other checkpoints are just as useless or usable as they would have been, so you can do it again.
-- Every call ends without a panic, whatever numbers you pass, provided that your condition does too and memory doesn't run out.
+- The earliest cut meets your condition, and no consistent cut that meets it is earlier in any log. It's none only if there's no such cut. The same goes for the latest, the other way around.
+- Your condition is only asked about a process that exists, and a position from the start to the end of its log. One search asks at most once about each.
+- `can_restore`, `is_consistent` and `in_flight` answer exactly as [the table of calls](#logs-and-cuts) says, and no message is listed twice. A cut is refused only if it doesn't fit the logs.
+- Every call ends without a panic, provided that your condition does too and memory doesn't run out. That's for any `Size`, which is a number from 0 to 2^56. Passing an `Int` outside that range, such as -1 spares, panics in your own code, so check a number from outside with `Size.of`.
+
+**Useless checkpoints**
+- A checkpoint is listed as useless, once, exactly when it's in no consistent set, even if each other process may also stop at the end of its log. It stays useless however the logs grow, even if processes join.
+- One that isn't listed is in a consistent set if every process's next entry is a checkpoint. If they log other things first, it may still become useless.
+- If you turn useless checkpoints into `:local` entries, the logs are still accepted. That doesn't change the rollback line or which other checkpoints are useless, now or however the logs grow.
+
+**Trimming, resuming and rolling back**
+- A trim with no spares moves the start to the rollback line. With spares, it counts that many checkpoints back from the line in each log, and starts there if those are consistent. If they aren't, it starts at the latest consistent set before them, which may free nothing.
+- A trim keeps exactly the entries from the new start on. It carries exactly the messages in flight across that start, in the order of their sends.
+- A trim never forgets a spare that you asked for. If a process could restore one of that many checkpoints before the rollback line, it still can afterward. Useless and damaged checkpoints count toward that number.
+- Resuming from a history's own start, carried messages in any order and entries gives the same history.
+- However you add, trim and resume in that way, if you reuse no id, you get the same answers as if nothing had been trimmed. That goes for whether an addition is accepted, the rollback line, the useless checkpoints among those kept, and the consistency and messages in flight of every cut from the start on.
+- Unless a checkpoint at the start is damaged, the search in [Spare checkpoints](#spare-checkpoints) finds a cut, and it's the same as if nothing had been trimmed.
+- In both examples of a rollback, the `resume` that undoes the later entries is always accepted. The one in `recover` starts at the rollback line, and carries what was in flight across it. The one that keeps spares leaves the start where it is, makes the cut that was found the rollback line, and leaves the same messages in flight across that cut.
 
 ### Where the proofs stop
-- The searches that take a condition are proved for one that's any set of positions (proved.stet). That stands for every condition that always returns. `stet prove` notes that a few lines of src/earliest.stet aren't proved where nothing calls them, but they are for proved.stet.
+- "The same as if nothing had been trimmed" isn't proved across a rollback, or any other resume from entries that you've changed. From then on, it compares with the history that you resumed.
+- Writing a history to a file and reading it back isn't proved. The JSON example above is tested.
+- The two searches are proved for a condition that looks its answer up in any set of positions, which stands for every condition that always returns. `stet prove` notes that a few lines of src/earliest.stet aren't proved where nothing calls them. They're proved for the call in proved.stet.
+
+To read the claims themselves, see the top of each function, and proved.stet for those that compare several calls. Their terms are defined at the ends of cuts.stet and of the files in src/.
 
 ## What's only tested
 - That taking useless checkpoints out of the logs altogether only shifts the rollback line's positions.
