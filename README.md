@@ -65,53 +65,106 @@ Leave the entries where they are:
 A program with `must not panic` and `must terminate` can make any of these calls. Those lines cover its conditions too, so have them look things up with `get`.
 
 ## A running history
-This program saves to a file, which `stet needs --fix` allows in its package.stet. `Saved is Bytes` would work too.
+This program, which is demo/running.stet, saves to files, which `stet needs --fix` allows in its package.stet. `Saved is Bytes` would work too.
 
 ```stet
 import io
 import json { Json }
 import local/cuts { Carried, Cut, Entry, History }
 
-data Saved { start: Cut, carried: List<Carried>, logs: List<List<Entry>> }
-Saved is Json
+const processes = 2
+
+// What it takes to deliver a message. A history only knows its id.
+data Letter { to: Size, text: Text }
+
+// These stand for your own logs, one for each process. A line that sends a message has its letter.
+data Line { entry: Entry, letter: Letter? = none }
+data Journal is Json { lines: List<Line> = [] }
+
+fn read_journal(process: Size) -> Journal {
+  path: Path = "log-{process}.json"
+  if io.exists(path) { json.decode<Journal>(io.read(path)) } else { Journal {} }
+}
+
+fn write_journal(process: Size, journal: Journal) {
+  io.save("log-{process}.json", json.encode(journal))
+}
+
+fn log(process: Size, lines: [Line]) {
+  var journal = read_journal(process)
+  journal.lines.extend(lines)
+  write_journal(process, journal)
+}
+
+data Saved is Json { start: Cut, carried: List<Carried>, logs: List<List<Entry>> }
 
 fn save(history: History) {
   saved = Saved { start: history.start, carried: history.carried, logs: history.logs }
   io.save("history.json", json.encode(saved))
 }
 
-fn run() {
-  var history = History.new([[:send("a"), :send("b"), :checkpoint], [:receive("a"), :checkpoint]])
+// Returns what was saved and what's been logged since, with the letters by their ids.
+fn load() -> (History, Map<Text, Letter>) {
+  var history = History.new([]), letters = Map<Text, Letter>()
+  if io.exists("history.json") {
+    saved = json.decode<Saved>(io.read("history.json"))
+    history = History.resume(saved.start, saved.carried, saved.logs)
+  }
 
-  // Add, trim and save as often as you like. Once it's saved, delete the logs up to history.ends().
-  history.add([[:receive("c"), :checkpoint], [:send("c"), :receive("b")]])
-  history.trim()
-  save(history)
-  Console.print("{history.start} {history.ends()}")  // [3, 2] [5, 4]
+  journals = List.filled_by(processes, process => read_journal(process))
+  history.add(journals.map(journal => journal.lines.map(line => line.entry)))
+  for line in journals.flat_map(journal => journal.lines) {
+    if line.entry is :send(id) and line.letter is some(letter) { letters[id] = letter }
+  }
+
+  (history, letters)
 }
 
-fn recover(logged_since_save: List<List<Entry>>) -> History {
-  saved = json.decode<Saved>(io.read("history.json"))
-  var crashed = History.resume(saved.start, saved.carried, saved.logs)
-  crashed.add(logged_since_save)
-
-  // Every process goes back to the rollback line, so the entries after it never happened.
-  crashed.trim()
-  history = History.resume(crashed.start, crashed.carried, crashed.logs.map(_ => List<Entry>()))
+// Run this as often as you like.
+fn cycle(spares: Size) {
+  var (history, _) = load()
+  history.trim(spares)
   save(history)
-  history
+  for process in 0..processes { write_journal(process, Journal {}) }
+}
+
+data Recovery { cut: Cut, to_deliver: List<(Text, Letter)> }
+data NoLetter { id: Text }
+
+// Every process goes back to the rollback line, so the entries after it never happened.
+fn recover() -> Recovery {
+  var (crashed, letters) = load()
+  crashed.trim()
+  save(History.resume(crashed.start, crashed.carried, crashed.logs.map(_ => List<Entry>())))
+  for process in 0..processes { write_journal(process, Journal {}) }
+
+  to_deliver = crashed.carried.map(message => {
+    (message.id, letters.get(message.id) else fail NoLetter { id: message.id })
+  })
+
+  Recovery { cut: crashed.start, to_deliver }
+}
+
+fn send(id: Str, to: Size, text: Str) -> Line {
+  Line { entry: :send(id), letter: Letter { to, text } }
 }
 
 fn main() {
-  run()
+  log(0, [send("a", 1, "hi"), send("b", 1, "hello"), Line { entry: :checkpoint }])
+  log(1, [Line { entry: :receive("a") }, Line { entry: :checkpoint }])
+  log(1, [send("c", 0, "how are you?"), Line { entry: :receive("b") }])
+  log(0, [Line { entry: :receive("c") }, Line { entry: :checkpoint }])
+  log(0, [send("d", 1, "fine")])
+  log(1, [Line { entry: :receive("d") }])
 
-  // After a crash, restore each process's checkpoint at the start, and deliver what's carried.
-  var history = recover([[:send("d")], [:receive("d")]])
-  Console.print("{history.start}")  // [3, 2]
-  for message in history.carried { Console.print(message.id) }  // b
+  // After a crash, restore each process's checkpoint at the cut, and deliver the letters.
+  recovery = recover()
+  Console.print("{recovery.cut}")  // [3, 2]
+  for (id, letter) in recovery.to_deliver {
+    Console.print("{id} says {letter.text} to {letter.to}")  // b says hello to 1
+  }
 
-  history.add([[], [:receive("b")]])
-  Console.print("{history.ends()}")  // [3, 3]
+  cycle(spares: 0)
 }
 ```
 - **Nothing is renumbered.** Positions and indexes count from each log's true beginning, in answers, in problems and in what a condition is asked. Only `logs` begins at the start, so an event is at `logs[process][index - start[process]]`.

@@ -22,7 +22,12 @@ run_example() {
 run_example 1
 printf '%s\n' '[2, 1]' 'ask' '[1, 3]' '[4, 5]' | diff - printed.txt
 run_example 2
-printf '%s\n' '[3, 2] [5, 4]' '[3, 2]' 'b' '[3, 3]' | diff - printed.txt
+printf '%s\n' '[3, 2]' 'b says hello to 1' | diff - printed.txt
+
+# That's the program that demo/running.tests tries, so the two mustn't drift apart.
+grep -v '^import ' src/main.stet > shown.txt
+grep -v '^import ' "$package/demo/running.stet" | diff - shown.txt
+
 run_example 3
 printf '%s\n' '[2, 2] [6, 6]' '[4, 3]' 'b' '[2, 2] [4, 3]' | diff - printed.txt
 

@@ -1,0 +1,98 @@
+import cuts { Carried, Cut, Entry, History }
+import io
+import json { Json }
+
+const processes = 2
+
+// What it takes to deliver a message. A history only knows its id.
+data Letter { to: Size, text: Text }
+
+// These stand for your own logs, one for each process. A line that sends a message has its letter.
+data Line { entry: Entry, letter: Letter? = none }
+data Journal is Json { lines: List<Line> = [] }
+
+fn read_journal(process: Size) -> Journal {
+  path: Path = "log-{process}.json"
+  if io.exists(path) { json.decode<Journal>(io.read(path)) } else { Journal {} }
+}
+
+fn write_journal(process: Size, journal: Journal) {
+  io.save("log-{process}.json", json.encode(journal))
+}
+
+fn log(process: Size, lines: [Line]) {
+  var journal = read_journal(process)
+  journal.lines.extend(lines)
+  write_journal(process, journal)
+}
+
+data Saved is Json { start: Cut, carried: List<Carried>, logs: List<List<Entry>> }
+
+fn save(history: History) {
+  saved = Saved { start: history.start, carried: history.carried, logs: history.logs }
+  io.save("history.json", json.encode(saved))
+}
+
+// Returns what was saved and what's been logged since, with the letters by their ids.
+fn load() -> (History, Map<Text, Letter>) {
+  var history = History.new([]), letters = Map<Text, Letter>()
+  if io.exists("history.json") {
+    saved = json.decode<Saved>(io.read("history.json"))
+    history = History.resume(saved.start, saved.carried, saved.logs)
+  }
+
+  journals = List.filled_by(processes, process => read_journal(process))
+  history.add(journals.map(journal => journal.lines.map(line => line.entry)))
+  for line in journals.flat_map(journal => journal.lines) {
+    if line.entry is :send(id) and line.letter is some(letter) { letters[id] = letter }
+  }
+
+  (history, letters)
+}
+
+// Run this as often as you like.
+fn cycle(spares: Size) {
+  var (history, _) = load()
+  history.trim(spares)
+  save(history)
+  for process in 0..processes { write_journal(process, Journal {}) }
+}
+
+data Recovery { cut: Cut, to_deliver: List<(Text, Letter)> }
+data NoLetter { id: Text }
+
+// Every process goes back to the rollback line, so the entries after it never happened.
+fn recover() -> Recovery {
+  var (crashed, letters) = load()
+  crashed.trim()
+  save(History.resume(crashed.start, crashed.carried, crashed.logs.map(_ => List<Entry>())))
+  for process in 0..processes { write_journal(process, Journal {}) }
+
+  to_deliver = crashed.carried.map(message => {
+    (message.id, letters.get(message.id) else fail NoLetter { id: message.id })
+  })
+
+  Recovery { cut: crashed.start, to_deliver }
+}
+
+fn send(id: Str, to: Size, text: Str) -> Line {
+  Line { entry: :send(id), letter: Letter { to, text } }
+}
+
+fn main() {
+  log(0, [send("a", 1, "hi"), send("b", 1, "hello"), Line { entry: :checkpoint }])
+  log(1, [Line { entry: :receive("a") }, Line { entry: :checkpoint }])
+  log(1, [send("c", 0, "how are you?"), Line { entry: :receive("b") }])
+  log(0, [Line { entry: :receive("c") }, Line { entry: :checkpoint }])
+  log(0, [send("d", 1, "fine")])
+  log(1, [Line { entry: :receive("d") }])
+
+  // After a crash, restore each process's checkpoint at the cut, and deliver the letters.
+  recovery = recover()
+  Console.print("{recovery.cut}")  // [3, 2]
+  for (id, letter) in recovery.to_deliver {
+    Console.print("{id} says {letter.text} to {letter.to}")  // b says hello to 1
+  }
+
+  cycle(spares: 0)
+}
