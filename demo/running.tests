@@ -28,3 +28,16 @@ test "a recovery undoes the entries after the line, and the run goes on from the
   expect saved().start == [3, 4] and saved().carried == []
   expect recover() == Recovery { cut: [3, 4], to_deliver: [] }
 }
+
+fn is_on_disk(text: Str) -> Bool { Fs.files.any((_, contents) => contents.contains(text)) }
+
+test "a message is delivered after the log that sent it was deleted" {
+  log_entries(parse("!a !b # | ?a #"))
+  log_entries(parse("?c # | !c ?b"))
+  cycle(0)
+  expect read_journal(0).lines == [] and read_journal(1).lines == []
+  expect not is_on_disk("the text of a") and is_on_disk("hello") and is_on_disk("the text of c")
+
+  log_entries(parse("!d | ?d"))
+  expect recover() == Recovery { cut: [3, 2], to_deliver: [("b", hello)] }
+}
