@@ -1,5 +1,7 @@
 // README.md's cycle and recovery. test/importer.sh checks that it shows running.stet.
+import random
 import system { FakeDisk }
+import ../tests/model
 import ../tests/samples { parse }
 
 with Fs, Disk, FileInfo, FileControl = FakeDisk.new()
@@ -40,4 +42,59 @@ test "a message is delivered after the log that sent it was deleted" {
 
   log_entries(parse("!d | ?d"))
   expect recover() == Recovery { cut: [3, 2], to_deliver: [("b", hello)] }
+}
+
+// What really happened, with nothing trimmed or deleted.
+data World {
+  logs: List<List<Entry>> = [[], []],
+  letters: Map<Text, Letter> = Map(),
+  on_the_way: List<(Text, Letter)> = [],
+}
+
+// An id is its send's position, so after a rollback it may come again with another letter.
+fn World.work(edit self, edit rng: random.Rng) {
+  process = rng.below(processes)
+  var line = Line { entry: :checkpoint }
+  if rng.chance(0.5) and @on_the_way.find_where(((_, letter)) => letter.to == process) is some(at) {
+    line = Line { entry: :receive(@on_the_way.remove(at).0) }
+  } else if rng.chance(0.4) {
+    id = "{process}.{@logs[process].size}"
+    letter = Letter { to: rng.below(processes), text: "<{rng.below(1_000_000_000)}>" }
+    @letters[id] = letter
+    @on_the_way.insert(rng.below(@on_the_way.size + 1), (id, letter))
+    line = Line { entry: :send(id), letter }
+  }
+
+  @logs[process].push(line.entry)
+  log(process, [line])
+}
+
+// A letter is kept exactly until its message is received inside the start.
+fn World.expect_letters(self, start: Cut) {
+  for message in model.messages(@logs) {
+    is_forgotten = message.receive is some(receive) and receive.index < start[receive.process]
+    expect is_on_disk(@letters[message.id].text) == not is_forgotten
+  }
+}
+
+fn World.run_cycle(self) {
+  cycle(0)
+  @expect_letters(saved().start)
+}
+
+fn World.run_recovery(edit self) {
+  cut = model.latest_recovery(@logs, (_, _) => true) else panic("there's always a line")
+  @on_the_way = model.in_flight(@logs, cut).map(message => (message.id, @letters[message.id]))
+  expect recover() == Recovery { cut, to_deliver: @on_the_way }
+
+  for process, position in cut { @logs[process].truncate(position) }
+  @expect_letters(saved().start)
+}
+
+test "every recovery is that of the whole logs, and has the letters that it must deliver" {
+  var rng = random.new(u64(each(0..40))), world = World {}
+  for _ in 0..10 {
+    for _ in 0..rng.below(7) { world.work(edit rng) }
+    if rng.chance(0.6) { world.run_cycle() } else { world.run_recovery() }
+  }
 }
