@@ -96,10 +96,25 @@ fn log(process: Size, lines: [Line]) {
   write_journal(process, journal)
 }
 
-data Saved is Json { start: Cut, carried: List<Carried>, logs: List<List<Entry>> }
+data Saved is Json {
+  start: Cut,
+  carried: List<Carried>,
+  logs: List<List<Entry>>,
+  letters: Map<Text, Letter> = Map(),
+}
 
-fn save(history: History) {
-  saved = Saved { start: history.start, carried: history.carried, logs: history.logs }
+// A rollback may have to deliver any message that's carried or sent from the start on, so their
+// letters are saved too. The others are never needed again.
+fn save(history: History, take letters: Map<Text, Letter>) {
+  var needed = Set.of(history.carried.map(message => message.id))
+  for entries in history.logs {
+    for entry in entries {
+      if entry is :send(id) { needed.add(id) }
+    }
+  }
+
+  letters.retain((id, _) => needed.has(id))
+  saved = Saved { start: history.start, carried: history.carried, logs: history.logs, letters }
   io.save("history.json", json.encode(saved))
 }
 
@@ -109,6 +124,7 @@ fn load() -> (History, Map<Text, Letter>) {
   if io.exists("history.json") {
     saved = json.decode<Saved>(io.read("history.json"))
     history = History.resume(saved.start, saved.carried, saved.logs)
+    letters = saved.letters
   }
 
   journals = List.filled_by(processes, process => read_journal(process))
@@ -122,9 +138,9 @@ fn load() -> (History, Map<Text, Letter>) {
 
 // Run this as often as you like.
 fn cycle(spares: Size) {
-  var (history, _) = load()
+  var (history, letters) = load()
   history.trim(spares)
-  save(history)
+  save(history, letters)
   for process in 0..processes { write_journal(process, Journal {}) }
 }
 
@@ -135,7 +151,8 @@ data NoLetter { id: Text }
 fn recover() -> Recovery {
   var (crashed, letters) = load()
   crashed.trim()
-  save(History.resume(crashed.start, crashed.carried, crashed.logs.map(_ => List<Entry>())))
+  history = History.resume(crashed.start, crashed.carried, crashed.logs.map(_ => List<Entry>()))
+  save(history, copy letters)
   for process in 0..processes { write_journal(process, Journal {}) }
 
   to_deliver = crashed.carried.map(message => {
@@ -154,6 +171,7 @@ fn main() {
   log(1, [Line { entry: :receive("a") }, Line { entry: :checkpoint }])
   log(1, [send("c", 0, "how are you?"), Line { entry: :receive("b") }])
   log(0, [Line { entry: :receive("c") }, Line { entry: :checkpoint }])
+  cycle(spares: 0)
   log(0, [send("d", 1, "fine")])
   log(1, [Line { entry: :receive("d") }])
 
@@ -163,12 +181,11 @@ fn main() {
   for (id, letter) in recovery.to_deliver {
     Console.print("{id} says {letter.text} to {letter.to}")  // b says hello to 1
   }
-
-  cycle(spares: 0)
 }
 ```
 - **Nothing is renumbered.** Positions and indexes count from each log's true beginning, in answers, in problems and in what a condition is asked. Only `logs` begins at the start, so an event is at `logs[process][index - start[process]]`.
 - **A message that's in flight across the start is carried.** Its id and its send are remembered, so it can still be received, once, and can't be sent again. It's carried until a trim passes its receive, so a lost one is carried for good.
+- **Keep the contents and addressee of every message that's carried or sent from the start on.** A history only has ids, and your logs are deleted, so `save` keeps those letters in the same file as the history. It drops the rest.
 - **Reuse of a forgotten id can't be detected.** Every other message that was sent inside the start is forgotten. Receiving its id is refused as `:never_sent`, but sending it again makes a new message, which a stray copy of the old one would be matched with. So give each message an id of its own.
 - **A trim is for good,** so add a `:checkpoint` only once that checkpoint is safely stored. Trimming the same way again frees nothing while the rollback line stays where it is, as it does if a process stops taking checkpoints.
 - **A rollback undoes the entries after the line.** Delete them from your own logs too, and drop any message that they sent and that's still on its way.

@@ -26,10 +26,25 @@ fn log(process: Size, lines: [Line]) {
   write_journal(process, journal)
 }
 
-data Saved is Json { start: Cut, carried: List<Carried>, logs: List<List<Entry>> }
+data Saved is Json {
+  start: Cut,
+  carried: List<Carried>,
+  logs: List<List<Entry>>,
+  letters: Map<Text, Letter> = Map(),
+}
 
-fn save(history: History) {
-  saved = Saved { start: history.start, carried: history.carried, logs: history.logs }
+// A rollback may have to deliver any message that's carried or sent from the start on, so their
+// letters are saved too. The others are never needed again.
+fn save(history: History, take letters: Map<Text, Letter>) {
+  var needed = Set.of(history.carried.map(message => message.id))
+  for entries in history.logs {
+    for entry in entries {
+      if entry is :send(id) { needed.add(id) }
+    }
+  }
+
+  letters.retain((id, _) => needed.has(id))
+  saved = Saved { start: history.start, carried: history.carried, logs: history.logs, letters }
   io.save("history.json", json.encode(saved))
 }
 
@@ -39,6 +54,7 @@ fn load() -> (History, Map<Text, Letter>) {
   if io.exists("history.json") {
     saved = json.decode<Saved>(io.read("history.json"))
     history = History.resume(saved.start, saved.carried, saved.logs)
+    letters = saved.letters
   }
 
   journals = List.filled_by(processes, process => read_journal(process))
@@ -52,9 +68,9 @@ fn load() -> (History, Map<Text, Letter>) {
 
 // Run this as often as you like.
 fn cycle(spares: Size) {
-  var (history, _) = load()
+  var (history, letters) = load()
   history.trim(spares)
-  save(history)
+  save(history, letters)
   for process in 0..processes { write_journal(process, Journal {}) }
 }
 
@@ -65,7 +81,8 @@ data NoLetter { id: Text }
 fn recover() -> Recovery {
   var (crashed, letters) = load()
   crashed.trim()
-  save(History.resume(crashed.start, crashed.carried, crashed.logs.map(_ => List<Entry>())))
+  history = History.resume(crashed.start, crashed.carried, crashed.logs.map(_ => List<Entry>()))
+  save(history, copy letters)
   for process in 0..processes { write_journal(process, Journal {}) }
 
   to_deliver = crashed.carried.map(message => {
@@ -84,6 +101,7 @@ fn main() {
   log(1, [Line { entry: :receive("a") }, Line { entry: :checkpoint }])
   log(1, [send("c", 0, "how are you?"), Line { entry: :receive("b") }])
   log(0, [Line { entry: :receive("c") }, Line { entry: :checkpoint }])
+  cycle(spares: 0)
   log(0, [send("d", 1, "fine")])
   log(1, [Line { entry: :receive("d") }])
 
@@ -93,6 +111,4 @@ fn main() {
   for (id, letter) in recovery.to_deliver {
     Console.print("{id} says {letter.text} to {letter.to}")  // b says hello to 1
   }
-
-  cycle(spares: 0)
 }
