@@ -44,6 +44,14 @@ test "a message is delivered after the log that sent it was deleted" {
   expect recover() == Recovery { cut: [3, 2], to_deliver: [("b", hello)] }
 }
 
+test "logs that were saved and not deleted aren't added again" {
+  log_entries(parse("!a # | ?a #"))
+  journals = List.filled_by(processes, process => read_journal(process))
+  cycle(0)
+  for process, journal in journals { write_journal(process, journal) }
+  expect recover() == Recovery { cut: [2, 2], to_deliver: [] }
+}
+
 // What really happened, with nothing trimmed or deleted.
 data World {
   logs: List<List<Entry>> = [[], []],
