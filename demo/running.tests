@@ -6,6 +6,9 @@ import ../tests/samples { parse }
 
 with Fs, Disk, FileInfo, FileControl = FakeDisk.new()
 
+// No cycle or recovery makes more changes to the disk than this.
+const most_changes = 25
+
 const hello = Letter { to: 1, text: "hello" }
 
 fn letter_for(id: Str, sender: Size) -> Letter {
@@ -85,24 +88,59 @@ fn World.expect_letters(self, start: Cut) {
   }
 }
 
-fn World.run_cycle(self) {
-  cycle(0)
-  @expect_letters(saved().start)
+// Cuts the power after so many changes to the disk. Returns false if `run` was cut short.
+fn survives<E>(changes: Int, edit rng: random.Rng, run: fn() fails E | io.Error) -> Bool {
+  Disk.power_loss_after = changes
+  run() catch io.Error(_) {
+    Disk.restart(rng.below(9))
+    return false
+  }
+
+  Disk.restart(rng.below(9))
+  true
 }
 
-fn World.run_recovery(edit self) {
-  cut = model.latest_recovery(@logs, (_, _) => true) else panic("there's always a line")
-  @on_the_way = model.in_flight(@logs, cut).map(message => (message.id, @letters[message.id]))
-  expect recover() == Recovery { cut, to_deliver: @on_the_way }
+// Returns false if it crashed.
+fn World.run_cycle(self, edit rng: random.Rng, changes: Int) -> Bool {
+  if not survives(changes, edit rng, () => cycle(0)) { return false }
+  expect saved().start == model.latest_recovery(@logs, (_, _) => true)
+  @expect_letters(saved().start)
+  true
+}
 
+// Returns false if it crashed.
+fn World.run_recovery(edit self, edit rng: random.Rng, changes: Int) -> Bool {
+  cut = model.latest_recovery(@logs, (_, _) => true) else panic("there's always a line")
+  to_deliver = model.in_flight(@logs, cut).map(message => (message.id, @letters[message.id]))
+  is_done = survives(changes, edit rng, () => {
+    recovery = recover()
+    expect recovery == Recovery { cut, to_deliver }
+  })
+
+  if not is_done { return false }
+  @on_the_way = to_deliver
   for process, position in cut { @logs[process].truncate(position) }
   @expect_letters(saved().start)
+  true
 }
 
-test "every recovery is that of the whole logs, and has the letters that it must deliver" {
+test "wherever the power fails, a recovery is that of the whole logs, and has its letters" {
   var rng = random.new(u64(each(0..40))), world = World {}
   for _ in 0..10 {
     for _ in 0..rng.below(7) { world.work(edit rng) }
-    if rng.chance(0.6) { world.run_cycle() } else { world.run_recovery() }
+    if rng.chance(0.8) and world.run_cycle(edit rng, rng.below(most_changes * 2)) { continue }
+    while not world.run_recovery(edit rng, rng.below(most_changes * 2)) {}
   }
+}
+
+test "a cycle and then its recovery may each crash at any change to the disk" {
+  var rng = random.new(1), world = World { logs: parse("!a !b # ?c # !d | ?a # !c ?b ?d") }
+  for message in model.messages(world.logs) {
+    world.letters[message.id] = letter_for(message.id, message.send.process)
+  }
+
+  log_entries(world.logs)
+  _ = world.run_cycle(edit rng, each(0..most_changes))
+  _ = world.run_recovery(edit rng, each(0..most_changes))
+  expect world.run_recovery(edit rng, most_changes)
 }
