@@ -12,7 +12,7 @@ After a trim, these are about the cuts from the start on, and the entries and me
 5. A checkpoint is called useless exactly when it can never be used, so deleting it never costs me a rollback line.
 6. Logs whose messages form a causal loop are refused, and the loop that I'm shown is really there. Logs that could have happened are accepted, whether they're given whole, added to or resumed.
 7. My condition is only asked about processes that exist and positions from the start to the end of their logs, and at most once about each in one search.
-8. A cut is refused only if it doesn't fit the logs or is before the start, and I'm told what's really wrong with it. So is a start that I resume from.
+8. A cut is refused only if it doesn't fit the logs or is before the start, and I'm told what's really wrong with it. So are a start that I resume from, and the positions that I add from.
 9. Every call ends without a panic, whatever numbers I pass, if my condition does.
 10. However I add, trim and resume, if I reuse no id, the rollback line is that of the whole logs. So are the useless checkpoints among those kept, and the consistency and messages in flight of every cut from the start on.
 11. A refused addition leaves the history exactly as it was.

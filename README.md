@@ -41,6 +41,7 @@ A **cut** has a position for each log, which is the number of its entries that a
 |-|-|
 | `History.new(logs)` | Accepts logs that could have happened. It fails with `:causal_loop(messages)`, `:sent_twice`, `:received_twice` or `:never_sent`. Each names the entries at fault, and prints as a sentence. |
 | `add(lists)` | Adds a list of entries to the end of each log. Missing lists add nothing, and extra ones are processes that join, from position 0. It fails as `new` does, and then changes nothing. |
+| `add_from(positions, lists)` | The same, given the position at which each list begins. Entries before their log's end are skipped, without being compared. It fails with a `BadAddition`: `:wrong_size` unless there's one position for each list, or else `:past_the_end(process, end)` for the first list that begins past its log's end. A joining process's log ends at 0. |
 | `trim()` | Forgets every entry inside the rollback line, which becomes the start. |
 | `trim(spares)` | The same, but keeps that many checkpoints before the line in each log. See [Spare checkpoints](#spare-checkpoints). |
 | `History.resume(start, carried, logs)` | Makes a history from a start, its carried messages in any order, and the entries from there on. It fails as `new` does, or with a `BadStart`: `:wrong_size`, `:not_inside`, `:same_id` or `:same_send`. |
@@ -53,14 +54,14 @@ A **cut** has a position for each log, which is the number of its entries that a
 | `is_consistent(cut)` | Says whether a cut is consistent. |
 | `in_flight(cut)` | Lists the messages that are sent inside a cut, and received after it or never. They may be carried ones. |
 
-The last two fail with a `BadCut` unless the cut has a position in every log, from its start to its end. `add` and `resume` also fail with `:too_long` if a log would end past 2^56, the largest `Size`.
+The last two fail with a `BadCut` unless the cut has a position in every log, from its start to its end. An addition or `resume` also fails with `:too_long` if a log would end past 2^56, the largest `Size`.
 
 Leave the entries where they are:
 - **Don't trim logs by hand.** A message whose receive was trimmed away looks lost, so `in_flight` lists it, and you'd deliver it twice. Use `trim` and `resume`.
 - **To delete a checkpoint, turn its entry into `:local`.** Taking it out would move every later entry.
 - **If a crash lost the end of a log,** a receive may be refused as `:never_sent`. Add each such send to the end of the crashed process's log, and the rollback line will undo its receive.
 
-`add` takes time in proportion to what's added and the number of processes. That's on average, since now and then a list has to move as it grows. Any other call takes time in proportion to the kept entries, carried messages and processes, except that `useless_checkpoints` also sorts its answer, and `resume` the carried messages. With two or three million entries, `History.new` takes about half a second, and a question about a tenth of a second or less. A condition may be asked about every position from the start to the end of each log, so have it look its answer up, and not replay the log.
+An addition takes time in proportion to its lists and the number of processes. That's on average, since now and then a list has to move as it grows. Any other call takes time in proportion to the kept entries, carried messages and processes, except that `useless_checkpoints` also sorts its answer, and `resume` the carried messages. With two or three million entries, `History.new` takes about half a second, and a question about a tenth of a second or less. A condition may be asked about every position from the start to the end of each log, so have it look its answer up, and not replay the log.
 
 A program with `must not panic` and `must terminate` can make any of these calls. Those lines cover its conditions too, so have them look things up with `get`.
 

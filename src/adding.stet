@@ -52,6 +52,41 @@ pub fn History.add(edit self, take more: List<List<Entry>>) fails Problem {
   merge(edit @messages, addition.messages)
 }
 
+// Adds lists that begin at these positions of their logs. Entries before the end of a log are taken
+// to be there already, and are skipped without being compared.
+pub fn History.add_from(
+  edit self,
+  from: [Size],
+  take lists: List<List<Entry>>,
+) fails BadAddition | Problem {
+  spec before = (old self).kept()
+  spec logs = grown(before, unseen(before, from, old lists))
+
+  claim succeeds == (leaves_no_gap(before, from, old lists.size) and could_have_happened(logs))
+  claim if succeeds { @kept() == logs }
+  claim if fails BadAddition(fault) { has_bad_addition(before, from, old lists.size, fault) }
+  claim if fails Problem(problem) {
+    leaves_no_gap(before, from, old lists.size) and has_problem(logs, problem)
+  }
+
+  claim if fails { identical(self, old self) }
+  claim never panics
+  claim terminates
+
+  if from.size != lists.size { fail BadAddition.wrong_size(from.size, lists.size) }
+  for process, position in from {
+    invariant lists.size == from.size and every at, list in lists {
+      list == if at < process { unseen(before, from, old lists)[at] } else { (old lists)[at] }
+    }
+
+    end = if process < @logs.size { @end_of(process) } else { 0 }
+    if position > end { fail BadAddition.past_the_end(process, end) }
+    lists[process].remove_range(0, min(end - position, lists[process].size))
+  }
+
+  @add(lists)
+}
+
 fn merge(edit known: Map<Text, Ends>, found: Map<Text, Ends>) {
   claim every id: Text { known.get(id) == look_up(old known, found, id) }
 
@@ -109,4 +144,23 @@ pub spec fn grown(logs: Logs, more: [List<Entry>]) -> Logs {
       process => (logs.entries.get(process) else []) + (more.get(process) else [])
     ),
   }
+}
+
+// The log of a process that has yet to join ends at 0.
+pub spec fn end_or_zero(logs: Logs, process: Int) -> Int {
+  if 0 <= process < logs.count() { logs.end(process) } else { 0 }
+}
+
+// There's a position for each list, and none is past the end of its log.
+pub spec fn leaves_no_gap(logs: Logs, from: [Size], list_count: Int) -> Bool {
+  from.size == list_count
+    and every process, position in from { position <= end_or_zero(logs, process) }
+}
+
+// The part of each list that's past the end of its log.
+pub spec fn unseen(logs: Logs, from: [Size], lists: [List<Entry>]) -> [List<Entry>] {
+  range_list(0, min(from.size, lists.size)).map(process => {
+    seen = end_or_zero(logs, process) - from[process]
+    if 0 <= seen <= lists[process].size { lists[process][seen..] } else { [] }
+  })
 }

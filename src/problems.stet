@@ -1,4 +1,4 @@
-// Why logs, a cut or a start are refused.
+// Why logs, an addition, a cut or a start are refused.
 
 part of cuts
 
@@ -23,6 +23,21 @@ Problem is Shown {
         "messages form a causal loop: {steps}, which is before the first send"
       }
       :too_long(process) => "log {process} would end past position {Size.largest()}"
+    }
+  }
+}
+
+// An addition's lists can't begin at these positions.
+pub type BadAddition =
+  | wrong_size(Size, Size)    // The numbers of positions and of lists.
+  | past_the_end(Size, Size)  // The process whose list begins too late, and where its log ends.
+
+BadAddition is Shown {
+  fn text(self) -> Text {
+    match self {
+      :wrong_size(positions, lists) => "the addition has {positions.with_noun("position", "positions")} for {lists.with_noun("list", "lists")}"
+      :past_the_end(process, end) =>
+        "the addition begins past the end of log {process}, which is at {end}"
     }
   }
 }
@@ -86,6 +101,19 @@ pub spec fn has_problem(logs: Logs, problem: Problem) -> Bool {
       and every event: Event { not sends(logs, event, id) }
     :causal_loop(messages) => is_loop(logs, messages)
     :too_long(process) => process < logs.count() and logs.end(process) > 1 << 56
+  }
+}
+
+// Whether an addition's positions really have this fault. Only the first gap may be named.
+pub spec fn has_bad_addition(logs: Logs, from: [Size], list_count: Int, fault: BadAddition) -> Bool {
+  match fault {
+    :wrong_size(positions, lists) =>
+      positions == from.size and lists == list_count and positions != lists
+    :past_the_end(process, end) => from.size == list_count
+      and process < from.size
+      and end == end_or_zero(logs, process)
+      and from[process] > end
+      and every earlier in 0..process { from[earlier] <= end_or_zero(logs, earlier) }
   }
 }
 

@@ -56,6 +56,8 @@ import local/cuts { History }
 fn main() {
   var history = History.new([[:send("a"), :checkpoint]])
   history.add([[], [:receive("a"), :checkpoint]])
+  history.add_from([1], [[:checkpoint]])
+  history.add_from([3], [[]]) catch fault { Console.print("{fault}") }
   Console.print("{history.ends()}")
   Console.print("{history.rollback_line()}")
   Console.print("{history.useless_checkpoints()}")
@@ -81,6 +83,7 @@ done
 stet release
 out/main > printed.txt
 diff - printed.txt <<'END'
+the addition begins past the end of log 0, which is at 2
 [2, 2]
 [2, 2]
 []
