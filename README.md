@@ -59,7 +59,7 @@ The last two fail with a `BadCut` unless the cut has a position in every log, fr
 Leave the entries where they are:
 - **Don't trim logs by hand.** A message whose receive was trimmed away looks lost, so `in_flight` lists it, and you'd deliver it twice. Use `trim` and `resume`.
 - **To delete a checkpoint, turn its entry into `:local`.** Taking it out would move every later entry.
-- **If a crash lost the end of a log,** a receive may be refused as `:never_sent`. Add each such send to the end of the crashed process's log, and the rollback line will undo its receive.
+- **If a crash lost the end of a log,** a receive may be refused as `:never_sent`. Add each such send to the end of the crashed process's log (past its place in `ends()`, or `add_from` would skip it), and the rollback line will undo its receive.
 
 An addition takes time in proportion to its lists and the number of processes. That's on average, since now and then a list has to move as it grows. Any other call takes time in proportion to the kept entries, carried messages and processes, except that `useless_checkpoints` also sorts its answer, and `resume` the carried messages. With two or three million entries, `History.new` takes about half a second, and a question about a tenth of a second or less. A condition may be asked about every position from the start to the end of each log, so have it look its answer up, and not replay the log.
 
@@ -80,7 +80,7 @@ data Letter { to: Size, text: Text }
 
 // These stand for your own logs, one for each process. A line that sends a message has its letter.
 data Line { entry: Entry, letter: Letter? = none }
-data Journal is Json { lines: List<Line> = [] }
+data Journal is Json { from: Size = 0, lines: List<Line> = [] }
 
 fn read_journal(process: Size) -> Journal {
   path: Path = "log-{process}.json"
@@ -95,6 +95,11 @@ fn log(process: Size, lines: [Line]) {
   var journal = read_journal(process)
   journal.lines.extend(lines)
   write_journal(process, journal)
+}
+
+// Deletes every line. Each log goes on from its position in the cut.
+fn restart_journals(cut: Cut) {
+  for process, from in cut { write_journal(process, Journal { from }) }
 }
 
 data Saved is Json {
@@ -128,8 +133,10 @@ fn load() -> (History, Map<Text, Letter>) {
     letters = saved.letters
   }
 
+  // A crash may have left lines that are in the save too. Those are skipped.
   journals = List.filled_by(processes, process => read_journal(process))
-  history.add(journals.map(journal => journal.lines.map(line => line.entry)))
+  lists = journals.map(journal => journal.lines.map(line => line.entry))
+  history.add_from(journals.map(journal => journal.from), lists)
   for line in journals.flat_map(journal => journal.lines) {
     if line.entry is :send(id) and line.letter is some(letter) { letters[id] = letter }
   }
@@ -142,7 +149,7 @@ fn cycle(spares: Size) {
   var (history, letters) = load()
   history.trim(spares)
   save(history, letters)
-  for process in 0..processes { write_journal(process, Journal {}) }
+  restart_journals(history.ends())
 }
 
 data Recovery { cut: Cut, to_deliver: List<(Text, Letter)> }
@@ -151,10 +158,14 @@ data NoLetter { id: Text }
 // Every process goes back to the rollback line, so the entries after it never happened.
 fn recover() -> Recovery {
   var (crashed, letters) = load()
+
+  // The logs go before the rollback is saved, or a crash would bring the undone entries back. So
+  // they have to be saved first, or a crash would lose the others.
+  save(crashed, copy letters)
   crashed.trim()
+  restart_journals(crashed.start)
   history = History.resume(crashed.start, crashed.carried, crashed.logs.map(_ => List<Entry>()))
   save(history, copy letters)
-  for process in 0..processes { write_journal(process, Journal {}) }
 
   to_deliver = crashed.carried.map(message => {
     (message.id, letters.get(message.id) else fail NoLetter { id: message.id })
@@ -189,7 +200,9 @@ fn main() {
 - **Keep the contents and addressee of every message that's carried or sent from the start on.** A history only has ids, and your logs are deleted, so `save` keeps those letters in the same file as the history. It drops the rest.
 - **Reuse of a forgotten id can't be detected.** Every other message that was sent inside the start is forgotten. Receiving its id is refused as `:never_sent`, but sending it again makes a new message, which a stray copy of the old one would be matched with. So give each message an id of its own.
 - **A trim is for good,** so add a `:checkpoint` only once that checkpoint is safely stored. Trimming the same way again frees nothing while the rollback line stays where it is, as it does if a process stops taking checkpoints.
-- **A rollback undoes the entries after the line.** Delete them from your own logs too, and drop any message that they sent and that's still on its way.
+- **Have each log say where it begins, and add it with `add_from`.** A crash can leave lines that are in the save too. After a trim, a plain `add` could accept those as new, and you'd be sent to checkpoints that were never taken.
+- **The example does one thing at a time.** If your processes go on logging during a cycle, delete only the lines before `history.ends()`.
+- **A rollback undoes the entries after the cut.** Stop every process first, drop the messages that are still on their way, and let none go on until `recover` has returned. If it crashes, run it again.
 
 ## Spare checkpoints
 In case a checkpoint on the rollback line won't load, give each trim a number of spares. In each log, the new start is that many checkpoints before the line. The present start counts as one, and a log that has too few keeps the start that it has. The number isn't remembered, so one plain `trim()` forgets them all.

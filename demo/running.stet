@@ -9,7 +9,7 @@ data Letter { to: Size, text: Text }
 
 // These stand for your own logs, one for each process. A line that sends a message has its letter.
 data Line { entry: Entry, letter: Letter? = none }
-data Journal is Json { lines: List<Line> = [] }
+data Journal is Json { from: Size = 0, lines: List<Line> = [] }
 
 fn read_journal(process: Size) -> Journal {
   path: Path = "log-{process}.json"
@@ -24,6 +24,11 @@ fn log(process: Size, lines: [Line]) {
   var journal = read_journal(process)
   journal.lines.extend(lines)
   write_journal(process, journal)
+}
+
+// Deletes every line. Each log goes on from its position in the cut.
+fn restart_journals(cut: Cut) {
+  for process, from in cut { write_journal(process, Journal { from }) }
 }
 
 data Saved is Json {
@@ -57,8 +62,10 @@ fn load() -> (History, Map<Text, Letter>) {
     letters = saved.letters
   }
 
+  // A crash may have left lines that are in the save too. Those are skipped.
   journals = List.filled_by(processes, process => read_journal(process))
-  history.add(journals.map(journal => journal.lines.map(line => line.entry)))
+  lists = journals.map(journal => journal.lines.map(line => line.entry))
+  history.add_from(journals.map(journal => journal.from), lists)
   for line in journals.flat_map(journal => journal.lines) {
     if line.entry is :send(id) and line.letter is some(letter) { letters[id] = letter }
   }
@@ -71,7 +78,7 @@ fn cycle(spares: Size) {
   var (history, letters) = load()
   history.trim(spares)
   save(history, letters)
-  for process in 0..processes { write_journal(process, Journal {}) }
+  restart_journals(history.ends())
 }
 
 data Recovery { cut: Cut, to_deliver: List<(Text, Letter)> }
@@ -80,10 +87,14 @@ data NoLetter { id: Text }
 // Every process goes back to the rollback line, so the entries after it never happened.
 fn recover() -> Recovery {
   var (crashed, letters) = load()
+
+  // The logs go before the rollback is saved, or a crash would bring the undone entries back. So
+  // they have to be saved first, or a crash would lose the others.
+  save(crashed, copy letters)
   crashed.trim()
+  restart_journals(crashed.start)
   history = History.resume(crashed.start, crashed.carried, crashed.logs.map(_ => List<Entry>()))
   save(history, copy letters)
-  for process in 0..processes { write_journal(process, Journal {}) }
 
   to_deliver = crashed.carried.map(message => {
     (message.id, letters.get(message.id) else fail NoLetter { id: message.id })

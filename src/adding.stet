@@ -54,11 +54,8 @@ pub fn History.add(edit self, take more: List<List<Entry>>) fails Problem {
 
 // Adds lists that begin at these positions of their logs. Entries before the end of a log are taken
 // to be there already, and are skipped without being compared.
-pub fn History.add_from(
-  edit self,
-  from: [Size],
-  take lists: List<List<Entry>>,
-) fails BadAddition | Problem {
+pub fn History.add_from(edit self, from: [Size], take lists: List<List<Entry>>)
+    fails BadAddition | Problem {
   spec before = (old self).kept()
   spec logs = grown(before, unseen(before, from, old lists))
 

@@ -105,7 +105,12 @@ pub spec fn has_problem(logs: Logs, problem: Problem) -> Bool {
 }
 
 // Whether an addition's positions really have this fault. Only the first gap may be named.
-pub spec fn has_bad_addition(logs: Logs, from: [Size], list_count: Int, fault: BadAddition) -> Bool {
+pub spec fn has_bad_addition(
+  logs: Logs,
+  from: [Size],
+  list_count: Int,
+  fault: BadAddition,
+) -> Bool {
   match fault {
     :wrong_size(positions, lists) =>
       positions == from.size and lists == list_count and positions != lists
