@@ -55,6 +55,13 @@ test "logs that were saved and not deleted aren't added again" {
   expect recover() == Recovery { cut: [2, 2], to_deliver: [] }
 }
 
+test "a recovery keeps the spares" {
+  log_entries(parse("!a # !b # !c # | ?a # ?b # ?c #"))
+  cycle(1)
+  expect recover() == Recovery { cut: [6, 6], to_deliver: [] }
+  expect saved().start == [4, 4]
+}
+
 // What really happened, with nothing trimmed or deleted.
 data World {
   logs: List<List<Entry>> = [[], []],
