@@ -23,14 +23,14 @@ fn log_entries(logs: [List<Entry>]) {
   }
 }
 
-fn saved() -> Saved { json.decode<Saved>(io.read("history.json")) }
+fn saved_start() -> Cut { load().0.start }
 
 test "a recovery undoes the entries after the line, and the run goes on from there" {
   log_entries(parse("!a !b # ?c # !d | ?a # !c ?b ?d"))
   expect recover() == Recovery { cut: [3, 2], to_deliver: [("b", hello)] }
   log_entries(parse("| ?b #"))
   cycle(0)
-  expect saved().start == [3, 4] and saved().carried == []
+  expect saved_start() == [3, 4]
   expect recover() == Recovery { cut: [3, 4], to_deliver: [] }
 }
 
@@ -59,12 +59,13 @@ test "a recovery keeps the spares" {
   log_entries(parse("!a # !b # !c # | ?a # ?b # ?c #"))
   cycle(1)
   expect recover() == Recovery { cut: [6, 6], to_deliver: [] }
-  expect saved().start == [4, 4]
+  expect saved_start() == [4, 4]
 }
 
 // What really happened, with nothing trimmed or deleted.
 data World {
   logs: List<List<Entry>> = [[], []],
+  start: Cut = [0, 0],  // Only a cycle may move it.
   letters: Map<Text, Letter> = Map(),
   on_the_way: List<(Text, Letter)> = [],
 }
@@ -88,9 +89,9 @@ fn World.work(edit self, edit rng: random.Rng) {
 }
 
 // A letter is kept exactly until its message is received inside the start.
-fn World.expect_letters(self, start: Cut) {
+fn World.expect_letters(self) {
   for message in model.messages(@logs) {
-    is_forgotten = message.receive is some(receive) and receive.index < start[receive.process]
+    is_forgotten = message.receive is some(receive) and receive.index < @start[receive.process]
     expect is_on_disk(@letters[message.id].text) == not is_forgotten
   }
 }
@@ -108,11 +109,18 @@ fn survives<E>(changes: Int, edit rng: random.Rng, run: fn() fails E | io.Error)
 }
 
 // Returns false if it crashed.
-fn World.run_cycle(self, edit rng: random.Rng, changes: Int) -> Bool {
-  if not survives(changes, edit rng, () => cycle(0)) { return false }
-  expect saved().start == model.latest_recovery(@logs, (_, _) => true)
-  @expect_letters(saved().start)
-  true
+fn World.run_cycle(edit self, spares: Size, edit rng: random.Rng, changes: Int) -> Bool {
+  line = model.latest_recovery(@logs, (_, _) => true) else panic("there's always a line")
+  counted = model.counted_back(@logs, @start, line, spares)
+  is_done = survives(changes, edit rng, () => cycle(spares))
+  if is_done or saved_start() != @start {
+    @start = model.latest_recovery(@logs, (process, position) => position <= counted[process])
+      else panic("the beginning is consistent")
+  }
+
+  expect saved_start() == @start
+  if is_done { @expect_letters() }
+  is_done
 }
 
 // Returns false if it crashed.
@@ -124,18 +132,23 @@ fn World.run_recovery(edit self, edit rng: random.Rng, changes: Int) -> Bool {
     expect recovery == Recovery { cut, to_deliver }
   })
 
+  expect saved_start() == @start
   if not is_done { return false }
   @on_the_way = to_deliver
   for process, position in cut { @logs[process].truncate(position) }
-  @expect_letters(saved().start)
+  @expect_letters()
   true
 }
 
-test "wherever the power fails, a recovery is that of the whole logs, and has its letters" {
+test "wherever the power fails, a recovery is that of the whole logs, and keeps its spares and letters" {
   var rng = random.new(u64(each(0..40))), world = World {}
   for _ in 0..10 {
     for _ in 0..rng.below(7) { world.work(edit rng) }
-    if rng.chance(0.8) and world.run_cycle(edit rng, rng.below(most_changes * 2)) { continue }
+    spares = rng.below(3)
+    if rng.chance(0.8) and world.run_cycle(spares, edit rng, rng.below(most_changes * 2)) {
+      continue
+    }
+
     while not world.run_recovery(edit rng, rng.below(most_changes * 2)) {}
   }
 }
@@ -147,7 +160,7 @@ test "a cycle and then its recovery may each crash at any change to the disk" {
   }
 
   log_entries(world.logs)
-  _ = world.run_cycle(edit rng, each(0..most_changes))
+  _ = world.run_cycle(0, edit rng, each(0..most_changes))
   _ = world.run_recovery(edit rng, each(0..most_changes))
   expect world.run_recovery(edit rng, most_changes)
 }
