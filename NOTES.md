@@ -17,7 +17,7 @@ After a trim, these are about the cuts from the start on, and the entries and me
 10. However I add, trim and resume, if I reuse no id, the rollback line is that of the whole logs. So are the useless checkpoints among those kept, and the consistency and messages in flight of every cut from the start on.
 11. A refused addition leaves the history exactly as it was.
 12. A trim never forgets a spare that I asked for. If a process could restore one of that many checkpoints before the rollback line, it still can afterward.
-13. Wherever I crash in README.md's cycle or its recovery, recovering names only checkpoints that were taken, and has the contents of every message that I must deliver.
+13. Wherever I crash in README.md's cycle or its recovery, recovering names only checkpoints that were taken, keeps my spares, and has the contents of every message that I must deliver.
 
 ## Other rules
 - The start of a log counts as a checkpoint, so there's always a rollback line, though it may keep nothing.

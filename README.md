@@ -153,25 +153,46 @@ fn cycle(spares: Size) {
 }
 
 data Recovery { cut: Cut, to_deliver: List<(Text, Letter)> }
+data NoCheckpointsLeft {}
 data NoLetter { id: Text }
 
-// Every process goes back to the rollback line, so the entries after it never happened.
-fn recover() -> Recovery {
-  var (crashed, letters) = load()
+// `restore(process, position)` loads that checkpoint, or returns false if it's damaged. Position 0
+// means starting over.
+fn recover(restore: fn(Size, Size) -> Bool fails io.Error) -> Recovery {
+  (crashed, letters) = load()
+  cut = restore_latest(crashed, restore)
+  to_deliver = crashed.in_flight(cut).map(message => {
+    (message.id, letters.get(message.id) else fail NoLetter { id: message.id })
+  })
+
+  // The entries after the cut never happened. The start stays, and so do the spares.
+  logs = List.filled_by(cut.size, process => {
+    copy crashed.logs[process][..cut[process] - crashed.start[process]]
+  })
 
   // The logs go before the rollback is saved, or a crash would bring the undone entries back. So
   // they have to be saved first, or a crash would lose the others.
   save(crashed, copy letters)
-  crashed.trim()
-  restart_journals(crashed.start)
-  history = History.resume(crashed.start, crashed.carried, crashed.logs.map(_ => List<Entry>()))
-  save(history, copy letters)
+  restart_journals(cut)
+  save(History.resume(crashed.start, crashed.carried, logs), letters)
+  Recovery { cut, to_deliver }
+}
 
-  to_deliver = crashed.carried.map(message => {
-    (message.id, letters.get(message.id) else fail NoLetter { id: message.id })
-  })
+// Restores the latest consistent set of checkpoints that all load, and returns it.
+fn restore_latest(history: History, restore: fn(Size, Size) -> Bool fails io.Error) -> Cut {
+  var damaged = Set<(Size, Size)>()
+  loop {
+    cut = history.latest_cut((process, position) => {
+      history.can_restore(process, position) and not damaged.has((process, position))
+    }) else fail NoCheckpointsLeft {}
 
-  Recovery { cut: crashed.start, to_deliver }
+    known = damaged.size
+    for process, position in cut {
+      if not restore(process, position) { damaged.add((process, position)) }
+    }
+
+    if damaged.size == known { return cut }
+  }
 }
 
 fn send(id: Str, to: Size, text: Str) -> Line {
@@ -187,8 +208,8 @@ fn main() {
   log(0, [send("d", 1, "fine")])
   log(1, [Line { entry: :receive("d") }])
 
-  // After a crash, restore each process's checkpoint at the cut, and deliver the letters.
-  recovery = recover()
+  // After a crash, recover and then deliver the letters. Here every checkpoint loads.
+  recovery = recover((_, _) => true)
   Console.print("{recovery.cut}")  // [3, 2]
   for (id, letter) in recovery.to_deliver {
     Console.print("{id} says {letter.text} to {letter.to}")  // b says hello to 1
@@ -207,41 +228,10 @@ fn main() {
 ## Spare checkpoints
 In case a checkpoint on the rollback line won't load, give each trim a number of spares. In each log, the new start is that many checkpoints before the line. The present start counts as one, and a log that has too few keeps the start that it has. The number isn't remembered, so one plain `trim()` forgets them all.
 
-```stet
-import local/cuts { History }
+`recover` above leaves the start where it is, so it keeps the spares. It steps back past each checkpoint that won't load, and saves nothing until the chosen ones have all loaded. Don't trim in a recovery, as that could forget the checkpoint that you're about to need.
 
-fn main() {
-  var history = History.new([
-    [:send("a"), :checkpoint, :send("b"), :checkpoint, :send("c"), :checkpoint],
-    [:receive("a"), :checkpoint, :checkpoint, :receive("b"), :receive("c"), :checkpoint],
-  ])
-
-  history.trim(spares: 2)
-  Console.print("{history.start} {history.rollback_line()}")  // [2, 2] [6, 6]
-
-  // Process 0's checkpoint at position 6 won't load. If another won't, add it and search again.
-  var damaged = Set<(Size, Size)>()
-  damaged.add((0, 6))
-  found = history.latest_cut((process, position) => {
-    history.can_restore(process, position) and not damaged.has((process, position))
-  })
-
-  cut = found else return Log.line("There's no consistent set of checkpoints left.")
-  Console.print("{cut}")  // [4, 3]
-
-  // Once they've all loaded, undo the entries after that cut, and deliver what's in flight.
-  logs = List.filled_by(cut.size, process => {
-    copy history.logs[process][..cut[process] - history.start[process]]
-  })
-
-  history = History.resume(history.start, history.carried, logs)
-  for message in history.in_flight(cut) { Console.print(message.id) }  // b
-  Console.print("{history.start} {history.ends()}")  // [2, 2] [4, 3]
-}
-```
-- **Roll back this way even if nothing is damaged,** and then save. `recover` above forgets the spares, and if you gave its trim a number, it would roll every process back to its oldest one.
 - **A trim may keep more than you asked for.** The start has to be consistent. If the checkpoints that it counts back to include a receive and not its send, it's the latest consistent set before them. At worst it doesn't move. For example, a process that stops taking checkpoints holds back any other that received what it sent after its oldest spare. A trim with fewer spares may get past that.
-- **Only delete a checkpoint's file once its position is before `start`,** however many files that leaves. The search may choose any from there on, and it has an answer so long as none at the start is damaged.
+- **Only delete a checkpoint's file once you've saved a `start` that's past its position,** however many files that leaves. The search may choose any from there on, and it has an answer so long as none at the start is damaged.
 - **A damaged checkpoint still counts as a spare** while its entry is kept. To stop that, resume with the entry turned into `:local`.
 
 ## What's proved
@@ -272,8 +262,8 @@ These hold for all logs. After a trim, they're about the cuts from the start on,
 - A trim never forgets a spare that you asked for. If a process could restore one of that many checkpoints before the rollback line, it still can afterward. Useless and damaged checkpoints count toward that number.
 - Resuming from a history's own start, carried messages in any order and entries gives the same history.
 - However you add, trim and resume in that way, if you reuse no id, you get the same answers as if nothing had been trimmed. That goes for whether an addition is accepted, the rollback line, the useless checkpoints among those kept, and the consistency and messages in flight of every cut from the start on.
-- Unless a checkpoint at the start is damaged, the search in [Spare checkpoints](#spare-checkpoints) finds a cut, and it's the same as if nothing had been trimmed.
-- In both examples of a rollback, the `resume` that undoes the later entries is always accepted. The one in `recover` starts at the rollback line, and carries what was in flight across it. The one that keeps spares leaves the start where it is, makes the cut that was found the rollback line, and leaves the same messages in flight across that cut.
+- Unless a checkpoint at the start is damaged, the search that `recover` makes finds a cut, and it's the same as if nothing had been trimmed.
+- The `resume` that undoes the entries after a consistent set of checkpoints, as in `recover`, is always accepted. It leaves the start where it is, makes that cut the rollback line, and leaves the same messages in flight across it. One that drops every entry after a plain trim is accepted too, and carries what was in flight across the line.
 
 ### Where the proofs stop
 - "The same as if nothing had been trimmed" isn't proved across a rollback, or any other resume from entries that you've changed. From then on, it compares with the history that you resumed.

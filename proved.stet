@@ -214,7 +214,7 @@ pub fn resume_saved(running: History, shuffled: List<Carried>) -> History fails 
   resumed
 }
 
-// After a crash, every process goes back to the rollback line, and its later entries are gone.
+// A program that keeps no spares may roll back by a trim, and then drop the entries that are left.
 pub fn roll_back(take crashed: History) -> History fails BadStart | Problem {
   claim succeeds and result.start == (old crashed).rollback_line()
   claim succeeds and every id: Text, send: Event {

@@ -82,25 +82,46 @@ fn cycle(spares: Size) {
 }
 
 data Recovery { cut: Cut, to_deliver: List<(Text, Letter)> }
+data NoCheckpointsLeft {}
 data NoLetter { id: Text }
 
-// Every process goes back to the rollback line, so the entries after it never happened.
-fn recover() -> Recovery {
-  var (crashed, letters) = load()
+// `restore(process, position)` loads that checkpoint, or returns false if it's damaged. Position 0
+// means starting over.
+fn recover(restore: fn(Size, Size) -> Bool fails io.Error) -> Recovery {
+  (crashed, letters) = load()
+  cut = restore_latest(crashed, restore)
+  to_deliver = crashed.in_flight(cut).map(message => {
+    (message.id, letters.get(message.id) else fail NoLetter { id: message.id })
+  })
+
+  // The entries after the cut never happened. The start stays, and so do the spares.
+  logs = List.filled_by(cut.size, process => {
+    copy crashed.logs[process][..cut[process] - crashed.start[process]]
+  })
 
   // The logs go before the rollback is saved, or a crash would bring the undone entries back. So
   // they have to be saved first, or a crash would lose the others.
   save(crashed, copy letters)
-  crashed.trim()
-  restart_journals(crashed.start)
-  history = History.resume(crashed.start, crashed.carried, crashed.logs.map(_ => List<Entry>()))
-  save(history, copy letters)
+  restart_journals(cut)
+  save(History.resume(crashed.start, crashed.carried, logs), letters)
+  Recovery { cut, to_deliver }
+}
 
-  to_deliver = crashed.carried.map(message => {
-    (message.id, letters.get(message.id) else fail NoLetter { id: message.id })
-  })
+// Restores the latest consistent set of checkpoints that all load, and returns it.
+fn restore_latest(history: History, restore: fn(Size, Size) -> Bool fails io.Error) -> Cut {
+  var damaged = Set<(Size, Size)>()
+  loop {
+    cut = history.latest_cut((process, position) => {
+      history.can_restore(process, position) and not damaged.has((process, position))
+    }) else fail NoCheckpointsLeft {}
 
-  Recovery { cut: crashed.start, to_deliver }
+    known = damaged.size
+    for process, position in cut {
+      if not restore(process, position) { damaged.add((process, position)) }
+    }
+
+    if damaged.size == known { return cut }
+  }
 }
 
 fn send(id: Str, to: Size, text: Str) -> Line {
@@ -116,8 +137,8 @@ fn main() {
   log(0, [send("d", 1, "fine")])
   log(1, [Line { entry: :receive("d") }])
 
-  // After a crash, restore each process's checkpoint at the cut, and deliver the letters.
-  recovery = recover()
+  // After a crash, recover and then deliver the letters. Here every checkpoint loads.
+  recovery = recover((_, _) => true)
   Console.print("{recovery.cut}")  // [3, 2]
   for (id, letter) in recovery.to_deliver {
     Console.print("{id} says {letter.text} to {letter.to}")  // b says hello to 1

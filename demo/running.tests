@@ -23,15 +23,17 @@ fn log_entries(logs: [List<Entry>]) {
   }
 }
 
+fn all_load(_process: Size, _position: Size) -> Bool { true }
+
 fn saved_start() -> Cut { load().0.start }
 
 test "a recovery undoes the entries after the line, and the run goes on from there" {
   log_entries(parse("!a !b # ?c # !d | ?a # !c ?b ?d"))
-  expect recover() == Recovery { cut: [3, 2], to_deliver: [("b", hello)] }
+  expect recover(all_load) == Recovery { cut: [3, 2], to_deliver: [("b", hello)] }
   log_entries(parse("| ?b #"))
   cycle(0)
   expect saved_start() == [3, 4]
-  expect recover() == Recovery { cut: [3, 4], to_deliver: [] }
+  expect recover(all_load) == Recovery { cut: [3, 4], to_deliver: [] }
 }
 
 fn is_on_disk(text: Str) -> Bool { Fs.files.any((_, contents) => contents.contains(text)) }
@@ -44,7 +46,7 @@ test "a message is delivered after the log that sent it was deleted" {
   expect not is_on_disk("the text of a") and is_on_disk("hello") and is_on_disk("the text of c")
 
   log_entries(parse("!d | ?d"))
-  expect recover() == Recovery { cut: [3, 2], to_deliver: [("b", hello)] }
+  expect recover(all_load) == Recovery { cut: [3, 2], to_deliver: [("b", hello)] }
 }
 
 test "logs that were saved and not deleted aren't added again" {
@@ -52,20 +54,57 @@ test "logs that were saved and not deleted aren't added again" {
   journals = List.filled_by(processes, process => read_journal(process))
   cycle(0)
   for process, journal in journals { write_journal(process, journal) }
-  expect recover() == Recovery { cut: [2, 2], to_deliver: [] }
+  expect recover(all_load) == Recovery { cut: [2, 2], to_deliver: [] }
+}
+
+fn keep_one_spare() {
+  log_entries(parse("!a # !b # !c # | ?a # ?b # ?c #"))
+  cycle(1)
 }
 
 test "a recovery keeps the spares" {
-  log_entries(parse("!a # !b # !c # | ?a # ?b # ?c #"))
-  cycle(1)
-  expect recover() == Recovery { cut: [6, 6], to_deliver: [] }
+  keep_one_spare()
+  expect recover(all_load) == Recovery { cut: [6, 6], to_deliver: [] }
   expect saved_start() == [4, 4]
+}
+
+test "a recovery steps past a damaged checkpoint, even after a crash while they were loading" {
+  keep_one_spare()
+  if each(false, true) {
+    expect recover((process, position) => {
+      if process == 1 { fail io.error("checkpoint", :other) }
+      position != 6
+    }) fails io.Error { .. }
+
+    Disk.restart(0)
+  }
+
+  expect recover((process, position) => (process, position) != (0, 6))
+    == Recovery { cut: [4, 4], to_deliver: [] }
+}
+
+test "a recovery that runs out of checkpoints changes nothing" {
+  keep_one_spare()
+  log_entries(parse("!d # | ?d"))
+  changes = Disk.changes_tried
+  expect recover((process, _) => process != 1) fails NoCheckpointsLeft {}
+  expect Disk.changes_tried == changes
+}
+
+test "a save that has no letters opens, and a recovery that needs one says so" {
+  io.save(
+    "history.json",
+    `{"start":[3,2],"carried":[{"id":"b","send":{"process":0,"index":1}}],"logs":[[],[]]}`,
+  )
+  expect saved_start() == [3, 2]
+  expect recover(all_load) fails NoLetter { id: "b" }
 }
 
 // What really happened, with nothing trimmed or deleted.
 data World {
   logs: List<List<Entry>> = [[], []],
   start: Cut = [0, 0],  // Only a cycle may move it.
+  damaged: Set<(Size, Size)> = Set(),
   letters: Map<Text, Letter> = Map(),
   on_the_way: List<(Text, Letter)> = [],
 }
@@ -86,6 +125,13 @@ fn World.work(edit self, edit rng: random.Rng) {
 
   @logs[process].push(line.entry)
   log(process, [line])
+}
+
+// Those at the start are left alone, so that a recovery always has an answer.
+fn World.damage_a_checkpoint(edit self, edit rng: random.Rng) {
+  process = rng.below(processes)
+  points = model.restore_points(@logs[process]).filter(point => point > @start[process])
+  if rng.choice(points) is some(position) { @damaged.add((process, position)) }
 }
 
 // A letter is kept exactly until its message is received inside the start.
@@ -125,17 +171,28 @@ fn World.run_cycle(edit self, spares: Size, edit rng: random.Rng, changes: Int) 
 
 // Returns false if it crashed.
 fn World.run_recovery(edit self, edit rng: random.Rng, changes: Int) -> Bool {
-  cut = model.latest_recovery(@logs, (_, _) => true) else panic("there's always a line")
+  cut = model.latest_recovery(@logs, (process, position) => not @damaged.has((process, position)))
+    else panic("the beginning is consistent")
   to_deliver = model.in_flight(@logs, cut).map(message => (message.id, @letters[message.id]))
+  changes_before = Disk.changes_tried
   is_done = survives(changes, edit rng, () => {
-    recovery = recover()
-    expect recovery == Recovery { cut, to_deliver }
+    var restored = List.filled(processes, Size.largest())
+    recovery = recover((process, position) => {
+      expect model.restore_points(@logs[process]).has(position)
+      expect Disk.changes_tried == changes_before  // Nothing is saved until they've all loaded.
+      restored[process] = position
+      not @damaged.has((process, position))
+    })
+
+    expect recovery == Recovery { cut, to_deliver } and restored == cut
   })
 
   expect saved_start() == @start
   if not is_done { return false }
   @on_the_way = to_deliver
+  @damaged.retain(((process, position)) => position <= cut[process])
   for process, position in cut { @logs[process].truncate(position) }
+  expect load().0.ends() == cut
   @expect_letters()
   true
 }
@@ -149,7 +206,10 @@ test "wherever the power fails, a recovery is that of the whole logs, and keeps 
       continue
     }
 
-    while not world.run_recovery(edit rng, rng.below(most_changes * 2)) {}
+    loop {
+      if rng.chance(0.3) { world.damage_a_checkpoint(edit rng) }
+      if world.run_recovery(edit rng, rng.below(most_changes * 2)) { break }
+    }
   }
 }
 

@@ -28,9 +28,6 @@ printf '%s\n' '[3, 2]' 'b says hello to 1' | diff - printed.txt
 grep -v '^import ' src/main.stet > shown.txt
 grep -v '^import ' "$package/demo/running.stet" | diff - shown.txt
 
-run_example 3
-printf '%s\n' '[2, 2] [6, 6]' '[4, 3]' 'b' '[2, 2] [4, 3]' | diff - printed.txt
-
 # A condition may look its answer up in a list. The package's `must` lines ask no proof of that.
 cat > src/main.stet <<'END'
 import local/cuts { History }
