@@ -1,4 +1,7 @@
-import ../tests/samples { parse }
+import cuts { Entry }
+import random
+import ../tests/model
+import ../tests/samples { added_since, parse, random_run }
 
 test "a moment is found though a trim came between its positions" {
   var history = History.new(parse(". # | #"))
@@ -6,4 +9,55 @@ test "a moment is found though a trim came between its positions" {
   history.add(parse("| ."))
   expect watch(edit history, 0, is_awaited) == [1, 2]
   expect history.start == [0, 1]
+}
+
+// Rare enough that it's often met late, or never.
+fn draw_flags(edit rng: random.Rng, count: Size) -> List<Bool> {
+  List.filled_by(count, _ => rng.chance(0.15))
+}
+
+fn earliest_of(logs: [List<Entry>], flags: [List<Bool>]) -> Cut? {
+  model.choices(logs, (process, position) => flags[process][position]).min_by(cut => cut.sum())
+}
+
+test "a watcher finds the earliest cut of the whole logs, as soon as there is one" {
+  var rng = random.new(1), found_after_trim = 0
+  for seed in 0..300 {
+    var earlier = random_run(seed, 2 + seed % 2, 0), history = History.new(earlier)
+    flags = earlier.map(_ => draw_flags(edit rng, 25))
+    for steps in 0..=24 by 3 {
+      logs = random_run(seed, 2 + seed % 2, steps)
+      history.add(added_since(earlier, logs))
+      found = watch(edit history, rng.below(2), (process, position) => flags[process][position])
+      expect found == earliest_of(logs, flags)
+      if found is not none and history.start.sum() > 0 { found_after_trim += 1 }
+      earlier = logs
+    }
+  }
+
+  expect found_after_trim > 50
+}
+
+test "a watcher misses nothing when rollbacks take the run another way" {
+  var rng = random.new(1), found_after_undoing = 0
+  for seed in 0..300 {
+    logs = random_run(seed, 2, 16)
+    var history = History.new(logs), flags = logs.map(log => draw_flags(edit rng, log.size + 1))
+    _ = watch(edit history, 0, (process, position) => flags[process][position])
+
+    // Damaged checkpoints may take it all the way back to the start.
+    start = copy history.start
+    history = History.resume(start, history.carried, parse("|"))
+    history.add(parse(". . . | . . ."))
+    kept = List.filled_by(2, process => copy logs[process][..start[process]])
+    for process, position in start {
+      flags[process] = flags[process][..position + 1] + draw_flags(edit rng, 3)
+    }
+
+    found = watch(edit history, 0, (process, position) => flags[process][position])
+    expect found == earliest_of(model.grown(kept, parse(". . . | . . .")), flags)
+    if found is not none and start.sum() > 0 { found_after_undoing += 1 }
+  }
+
+  expect found_after_undoing > 10
 }
