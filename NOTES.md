@@ -15,8 +15,8 @@ After a trim, these are about the cuts from the start on, and the entries and me
 8. A cut is refused only if it doesn't fit the logs or is before the start, and I'm told what's really wrong with it. So are a start that I resume from, and the positions that I add from.
 9. Every call ends without a panic, whatever numbers I pass, if my condition does.
 10. However I add, trim and resume, if I reuse no id, the rollback line is that of the whole logs. So are the useless checkpoints among those kept, and the consistency and messages in flight of every cut from the start on.
-11. A refused addition leaves the history exactly as it was.
-12. A trim never forgets a spare that I asked for. If a process could restore one of that many checkpoints before the rollback line, it still can afterward.
+11. A refused addition or trim leaves the history exactly as it was.
+12. A trim never passes my limit, or forgets a spare that I asked for. If a process could restore one of that many checkpoints before the rollback line, it still can afterward.
 13. Wherever I crash in README.md's cycle or its recovery, recovering names only checkpoints that were taken, keeps my spares, and has the contents of every message that I must deliver.
 
 ## Other rules
@@ -25,7 +25,7 @@ After a trim, these are about the cuts from the start on, and the entries and me
 - A message has one receiver. A broadcast is a send for each receiver, and a message that the network delivered twice is refused.
 - A message may be lost, may overtake another, and may go to its own sender.
 - A carried message stays carried until a trim passes its receive, so a lost one is carried for good.
-- Every checkpoint before the rollback line counts as a spare, even a useless one.
+- Every checkpoint before the rollback line counts as a spare, even a useless one. Spares are counted from that line, even if a limit is before it.
 - The number of spares is a `Size`, as positions are, so it can't be negative.
 - Ids are compared byte for byte, across all the logs.
 - If logs or an addition have several problems, one is shown. A loop is looked for last, and the one that's shown may start at any of its messages, and may not be the shortest.

@@ -44,6 +44,7 @@ A **cut** has a position for each log, which is the number of its entries that a
 | `add_from(positions, lists)` | The same, given the position at which each list begins. Entries before their log's end are skipped, without being compared. It fails with a `BadAddition`: `:wrong_size` unless there's one position for each list, or else `:past_the_end(process, end)` for the first list that begins past its log's end. A joining process's log ends at 0. |
 | `trim()` | Forgets every entry inside the rollback line, which becomes the start. |
 | `trim(spares)` | The same, but keeps that many checkpoints before the line in each log. See [Spare checkpoints](#spare-checkpoints). |
+| `trim_within(limit, spares = 0)` | Trims to the latest consistent set of checkpoints that's inside the limit and keeps the spares. The limit is a cut, which needn't be consistent. |
 | `History.resume(start, carried, logs)` | Makes a history from a start, its carried messages in any order, and the entries from there on. It fails as `new` does, or with a `BadStart`: `:wrong_size`, `:not_inside`, `:same_id` or `:same_send`. |
 | `start`, `ends()`, `logs`, `carried` | The start, the end of each log, the kept entries, and the carried messages in the order of their sends. |
 | `rollback_line()` | Returns the latest consistent set of checkpoints, as a cut. |
@@ -54,7 +55,7 @@ A **cut** has a position for each log, which is the number of its entries that a
 | `is_consistent(cut)` | Says whether a cut is consistent. |
 | `in_flight(cut)` | Lists the messages that are sent inside a cut, and received after it or never. They may be carried ones. |
 
-The last two fail with a `BadCut` unless the cut has a position in every log, from its start to its end. An addition or `resume` also fails with `:too_long` if a log would end past 2^56, the largest `Size`.
+A call that takes a cut or a limit fails with a `BadCut` unless it has a position in every log, from its start to its end. A refusal changes nothing. An addition or `resume` also fails with `:too_long` if a log would end past 2^56, the largest `Size`.
 
 Leave the entries where they are:
 - **Don't trim logs by hand.** A message whose receive was trimmed away looks lost, so `in_flight` lists it, and you'd deliver it twice. Use `trim` and `resume`.

@@ -9,12 +9,37 @@ part of cuts
 // the others that were sent inside it are forgotten.
 pub fn History.trim(edit self, spares: Size = 0) {
   claim if spares == 0 { @start == (old self).rollback_line() }
-  claim is_latest_start((old self).kept(), (old self).rollback_line(), spares, @start)
+  claim is_latest_start((old self).kept(), (old self).rollback_line(), spares, none, @start)
   claim is_trimmed((old self).kept(), @kept())
   claim never panics
   claim terminates
 
-  cut = @start_with(spares)
+  @move_start(if spares == 0 { @rollback_line() } else { @start_with(spares, none) })
+}
+
+// Trims to the latest consistent set of checkpoints that's inside the limit and keeps the spares.
+// The limit needn't be consistent.
+pub fn History.trim_within(edit self, limit: [Size], spares: Size = 0) fails BadCut {
+  spec logs = (old self).kept()
+
+  claim fails == not fits(logs, limit)
+  claim if fails fault { has_fault(logs, limit, fault) and identical(self, old self) }
+  claim if succeeds {
+    is_latest_start(logs, (old self).rollback_line(), spares, limit, @start)
+  }
+
+  claim if succeeds { is_within(@start, limit) and is_trimmed(logs, @kept()) }
+  claim never panics
+  claim terminates
+
+  @check_fit(limit)
+  @move_start(@start_with(spares, limit))
+}
+
+fn History.move_start(edit self, take cut: Cut) {
+  proved require is_recovery(@kept(), cut)
+  claim @start == old cut and is_trimmed((old self).kept(), @kept())
+
   @carried = @carried_across(cut)
 
   // A list would keep its room if its first items were removed, so each is replaced by a new one.
@@ -55,18 +80,23 @@ pub fn History.trim(edit self, spares: Size = 0) {
   }
 }
 
-fn History.start_with(self, spares: Size) -> Cut {
-  claim if spares == 0 { result == @rollback_line() }
-  claim is_latest_start(@kept(), @rollback_line(), spares, result)
+fn History.start_with(self, spares: Size, limit: [Size]?) -> Cut {
+  spec line = @rollback_line()
 
-  line = @rollback_line()
-  if spares == 0 { return line }
+  proved require if limit is some(cut) { fits(@kept(), cut) }
+  claim is_latest_start(@kept(), line, spares, limit, result)
+  claim is_recovery(@kept(), result) and is_inside(result, limit)
 
-  // Each log is counted on its own, so these may include a receive and not its send. A history that
+  var bound = @rollback_line()
+  for process in 0..@logs.size {
+    oldest = @count_back(process, bound[process], spares)
+    bound[process] = if limit is some(cut) { min(oldest, cut[process]) } else { oldest }
+  }
+
+  // Each log has its own bound, so these may include a receive and not its send. A history that
   // started there would forget the receive, and take the message to be in flight.
-  oldest = List.filled_by(line.size, process => @count_back(process, line[process], spares))
   @latest_cut((process, position) => {
-    oldest.get(process) is some(most) and position <= most and @can_restore(process, position)
+    bound.get(process) is some(most) and position <= most and @can_restore(process, position)
   }) else never
 }
 
@@ -141,14 +171,32 @@ pub spec fn keeps_spares(logs: Logs, line: [Size], spares: Int, cut: [Size]) -> 
   }
 }
 
-// The latest consistent set of checkpoints that keeps the spares.
-pub spec fn is_latest_start(logs: Logs, line: [Size], spares: Int, start: [Size]) -> Bool {
+// The latest consistent set of checkpoints that's inside the limit and keeps the spares.
+pub spec fn is_latest_start(
+  logs: Logs,
+  line: [Size],
+  spares: Int,
+  limit: [Size]?,
+  start: [Size],
+) -> Bool {
   opaque
-  is_recovery(logs, start) and keeps_spares(logs, line, spares, start) and every other: Cut {
-    if is_recovery(logs, other) and keeps_spares(logs, line, spares, other) {
-      is_within(other, start)
-    }
+  may_start_at(logs, line, spares, limit, start) and every other: Cut {
+    if may_start_at(logs, line, spares, limit, other) { is_within(other, start) }
   }
+}
+
+pub spec fn may_start_at(
+  logs: Logs,
+  line: [Size],
+  spares: Int,
+  limit: [Size]?,
+  cut: [Size],
+) -> Bool {
+  is_recovery(logs, cut) and is_inside(cut, limit) and keeps_spares(logs, line, spares, cut)
+}
+
+pub spec fn is_inside(cut: [Size], limit: [Size]?) -> Bool {
+  if limit is some(outer) { is_within(cut, outer) } else { true }
 }
 
 // What's kept starts at a consistent set of checkpoints, and carries what's in flight across that.

@@ -65,6 +65,7 @@ fn main() {
   Console.print("{history.in_flight([1, 0])}")
   _ = history.in_flight([3, 0]) catch fault { Console.print("{fault}") }
   _ = History.new([[:receive("a")]]) catch problem { Console.print("{problem}") }
+  history.trim_within([1, 2])
   history.trim(spares: 1)
   Console.print("{history.start}")
   history.trim()

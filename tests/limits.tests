@@ -1,0 +1,69 @@
+// Trims that mustn't pass a limit.
+import cuts { Carried, Cut, History }
+import random
+import ./model
+import ./samples { added_since, at, parse, random_run }
+
+const three_rounds = "!a # !b # !c # | ?a # ?b # ?c #"
+
+test "a trim stops at the latest checkpoints inside its limit" {
+  var history = History.new(parse(". # | #"))
+  history.trim_within([1, 1])
+  expect history.start == [0, 1]
+  history.add(parse("| ."))
+  expect history.earliest_cut((process, position) => position == process + 1) == [1, 2]
+}
+
+test "a limit needn't be consistent" {
+  var history = History.new(parse(three_rounds))
+  history.trim_within([3, 6])
+  expect history.start == [2, 2]
+}
+
+test "spares are counted back from the rollback line, and not from the limit" {
+  var history = History.new(parse(three_rounds))
+  history.trim_within([6, 3], spares: 1)
+  expect history.start == [4, 2] and history.carried == [Carried { id: "b", send: at(0, 2) }]
+}
+
+test "a limit that doesn't fit the logs is refused, and changes nothing" {
+  var history = History.new(parse(three_rounds))
+  expect history.trim_within([7, 6]) fails :past_the_end(0)
+  expect history.trim_within([6, Size.largest()], Size.largest()) fails :past_the_end(1)
+  expect history.trim_within([6]) fails :wrong_size(1, 2)
+  expect history.start == [0, 0] and history.logs == parse(three_rounds)
+
+  history.trim(1)
+  expect history.trim_within([4, 3]) fails :before_the_start(1, 4)
+  history.trim_within(history.start)
+  expect history.start == [4, 4] and history.logs == parse("!c # | ?c #")
+}
+
+test "each trim starts at the latest consistent checkpoints inside its limit that keep the spares" {
+  var rng = random.new(1), held_back = 0
+  for seed in 0..150 {
+    var earlier = random_run(seed, 2 + seed % 2, 0), history = History.new(earlier)
+    for steps in [10, 16, 22] {
+      logs = random_run(seed, 2 + seed % 2, steps)
+      history.add(added_since(earlier, logs))
+      limit: Cut = List.filled_by(logs.size, process => {
+        logs[process].size - rng.below(history.logs[process].size + 1)
+      })
+
+      spares = rng.below(2)
+      line = model.latest_recovery(logs, (_, _) => true) else panic("there's always a line")
+      counted = model.counted_back(logs, history.start, line, spares)
+      if not model.is_no_later(counted, limit) { held_back += 1 }
+
+      history.trim_within(limit, spares)
+      expect history.start == model.latest_recovery(logs, (process, position) => {
+        position <= counted[process] and position <= limit[process]
+      })
+
+      expect history.in_flight(line) == model.in_flight(logs, line)
+      earlier = logs
+    }
+  }
+
+  expect held_back > 100
+}
