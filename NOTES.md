@@ -2,6 +2,7 @@
 
 ## Open questions about the spec
 - **What if the checkpoints that a trim counts back to aren't consistent?** In `# !a # | ?a # #`, whose rollback line is [3, 3], 1 spare counts back to [1, 2], where a is received but not sent. The ticket would start there. But that would forget the receive and keep the send, so [1, 2] would be offered as a place to roll back to, and a would be listed as in flight and could be received twice. That breaks rules 1, 4 and 10. So on just those logs the start is the latest consistent set of checkpoints before the counted ones, here [1, 0]. No spare is lost, but a log can keep more than was asked for, and at worst the trim frees nothing.
+- **Should a watcher's logs be freed at the risk of missing a moment after a rollback?** README.md's `watch` keeps each log from where its process first met the condition, since a rollback to the start could make that position part of the moment. So a condition that one process meets early stops that log from being trimmed until the watch ends. Rule 14 comes first, and README.md gives a later limit for programs that never roll back.
 
 ## Rules that must always hold
 After a trim, these are about the cuts from the start on, and the entries and messages that are kept or carried.
@@ -18,6 +19,7 @@ After a trim, these are about the cuts from the start on, and the entries and me
 11. A refused addition or trim leaves the history exactly as it was.
 12. A trim never passes my limit, or forgets a spare that I asked for. If a process could restore one of that many checkpoints before the rollback line, it still can afterward.
 13. Wherever I crash in README.md's cycle or its recovery, recovering names only checkpoints that were taken, keeps my spares, and has the contents of every message that I must deliver.
+14. If I watch as README.md shows, I find the same earliest cut as the whole logs give. After a rollback, those are the logs without the undone entries.
 
 ## Other rules
 - The start of a log counts as a checkpoint, so there's always a rollback line, though it may keep nothing.

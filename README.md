@@ -42,9 +42,9 @@ A **cut** has a position for each log, which is the number of its entries that a
 | `History.new(logs)` | Accepts logs that could have happened. It fails with `:causal_loop(messages)`, `:sent_twice`, `:received_twice` or `:never_sent`. Each names the entries at fault, and prints as a sentence. |
 | `add(lists)` | Adds a list of entries to the end of each log. Missing lists add nothing, and extra ones are processes that join, from position 0. It fails as `new` does, and then changes nothing. |
 | `add_from(positions, lists)` | The same, given the position at which each list begins. Entries before their log's end are skipped, without being compared. It fails with a `BadAddition`: `:wrong_size` unless there's one position for each list, or else `:past_the_end(process, end)` for the first list that begins past its log's end. A joining process's log ends at 0. |
-| `trim()` | Forgets every entry inside the rollback line, which becomes the start. |
+| `trim()` | Forgets every entry inside the rollback line, which becomes the start. That can hide a moment that you're watching for. |
 | `trim(spares)` | The same, but keeps that many checkpoints before the line in each log. See [Spare checkpoints](#spare-checkpoints). |
-| `trim_within(limit, spares = 0)` | Trims to the latest consistent set of checkpoints that's inside the limit and keeps the spares. The limit is a cut, which needn't be consistent. |
+| `trim_within(limit, spares = 0)` | Trims to the latest consistent set of checkpoints that's inside the limit and keeps the spares. The limit is a cut, which needn't be consistent. See [Watching for a moment](#watching-for-a-moment). |
 | `History.resume(start, carried, logs)` | Makes a history from a start, its carried messages in any order, and the entries from there on. It fails as `new` does, or with a `BadStart`: `:wrong_size`, `:not_inside`, `:same_id` or `:same_send`. |
 | `start`, `ends()`, `logs`, `carried` | The start, the end of each log, the kept entries, and the carried messages in the order of their sends. |
 | `rollback_line()` | Returns the latest consistent set of checkpoints, as a cut. |
@@ -234,6 +234,41 @@ In case a checkpoint on the rollback line won't load, give each trim a number of
 - **A trim may keep more than you asked for.** The start has to be consistent. If the checkpoints that it counts back to include a receive and not its send, it's the latest consistent set before them. At worst it doesn't move. For example, a process that stops taking checkpoints holds back any other that received what it sent after its oldest spare. A trim with fewer spares may get past that.
 - **Only delete a checkpoint's file once you've saved a `start` that's past its position,** however many files that leaves. The search may choose any from there on, and it has an answer so long as none at the start is damaged.
 - **A damaged checkpoint still counts as a spare** while its entry is kept. To stop that, resume with the entry turned into `:local`.
+
+## Watching for a moment
+**A trim with no limit can hide the moment that you're watching for,** even if you search before every trim. It may forget where one process met your condition before another has met it. So watch from before the first trim, and let `watch` do all the trimming, in `cycle` too. This is demo/watching.stet.
+
+```stet
+import local/cuts { Cut, History }
+
+// Returns the earliest cut where the condition holds. If there's none yet, it trims as far as it
+// safely can.
+fn watch(edit history: History, spares: Size, holds: pure fn(Size, Size) -> Bool) -> Cut? {
+  if history.earliest_cut(holds) is some(cut) { return cut }
+
+  // The moment can't come before a process first meets the condition, whatever is logged later.
+  var limit = copy history.start
+  for process, end in history.ends() {
+    while limit[process] < end and not holds(process, limit[process]) { limit[process] += 1 }
+  }
+
+  history.trim_within(limit, spares)
+  none
+}
+
+fn is_awaited(process: Size, position: Size) -> Bool { position == process + 1 }
+
+fn main() {
+  var history = History.new([[:local, :checkpoint], [:checkpoint]])
+  Console.print("{watch(edit history, 0, is_awaited) else []} {history.start}")  // [] [0, 1]
+
+  history.add([[], [:local]])
+  Console.print("{watch(edit history, 0, is_awaited) else []}")  // [1, 2]
+}
+```
+- **Once it has found the cut, it trims no more,** and gives that cut again. Go back to plain trims when you've dealt with it.
+- **A log is kept from where its process first meets the condition,** even if that's always true of it, or has long been false again. After a rollback, that position could still be part of the moment.
+- **If you never roll back, a later limit is safe too,** and often frees much more. It's the answer of `history.earliest_cut((process, position) => position == ends[process] or holds(process, position))`, where `ends` is `history.ends()`. That search always has one.
 
 ## What's proved
 These hold for all logs. After a trim, they're about the cuts from the start on, the kept entries and the carried messages.

@@ -1,9 +1,17 @@
 import cuts { Cut, History }
 
-// Returns the earliest cut where the condition holds. If there's none yet, it trims.
+// Returns the earliest cut where the condition holds. If there's none yet, it trims as far as it
+// safely can.
 fn watch(edit history: History, spares: Size, holds: pure fn(Size, Size) -> Bool) -> Cut? {
   if history.earliest_cut(holds) is some(cut) { return cut }
-  history.trim(spares)
+
+  // The moment can't come before a process first meets the condition, whatever is logged later.
+  var limit = copy history.start
+  for process, end in history.ends() {
+    while limit[process] < end and not holds(process, limit[process]) { limit[process] += 1 }
+  }
+
+  history.trim_within(limit, spares)
   none
 }
 

@@ -61,3 +61,30 @@ test "a watcher misses nothing when rollbacks take the run another way" {
 
   expect found_after_undoing > 10
 }
+
+test "without rollbacks, README.md's later limit finds the same cut and frees more" {
+  var rng = random.new(1), freed_more = 0
+  for seed in 0..150 {
+    var earlier = random_run(seed, 2 + seed % 2, 0), history = History.new(earlier)
+    var cautious = copy history
+    flags = earlier.map(_ => draw_flags(edit rng, 25))
+    for steps in 0..=24 by 3 {
+      logs = random_run(seed, 2 + seed % 2, steps)
+      history.add(added_since(earlier, logs))
+      cautious.add(added_since(earlier, logs))
+      found = watch(edit cautious, 0, (process, position) => flags[process][position])
+      expect history.earliest_cut((process, position) => flags[process][position]) == found
+
+      ends = history.ends()
+      limit = history.earliest_cut((process, position) => {
+        position == ends[process] or flags[process][position]
+      }) else panic("the ends are consistent")
+
+      history.trim_within(limit)
+      if found is none and history.start.sum() > cautious.start.sum() { freed_more += 1 }
+      earlier = logs
+    }
+  }
+
+  expect freed_more > 10
+}

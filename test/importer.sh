@@ -19,14 +19,20 @@ run_example() {
   stet run > printed.txt
 }
 
+# The tests in demo/ try these programs, so README.md mustn't drift from them.
+expect_demo() {
+  grep -v '^import ' src/main.stet > shown.txt
+  grep -v '^import ' "$package/demo/$1.stet" | diff - shown.txt
+}
+
 run_example 1
 printf '%s\n' '[2, 1]' 'ask' '[1, 3]' '[4, 5]' | diff - printed.txt
 run_example 2
+expect_demo running
 printf '%s\n' '[3, 2]' 'b says hello to 1' | diff - printed.txt
-
-# That's the program that demo/running.tests tries, so the two mustn't drift apart.
-grep -v '^import ' src/main.stet > shown.txt
-grep -v '^import ' "$package/demo/running.stet" | diff - shown.txt
+run_example 3
+expect_demo watching
+printf '%s\n' '[] [0, 1]' '[1, 2]' | diff - printed.txt
 
 # A condition may look its answer up in a list. The package's `must` lines ask no proof of that.
 cat > src/main.stet <<'END'
