@@ -157,7 +157,7 @@ fn survives<E>(changes: Int, edit rng: random.Rng, run: fn() fails E | io.Error)
 // Returns false if it crashed.
 fn World.run_cycle(edit self, spares: Size, edit rng: random.Rng, changes: Int) -> Bool {
   line = model.latest_recovery(@logs, (_, _) => true) else panic("there's always a line")
-  counted = model.counted_back(@logs, @start, line, spares)
+  counted = model.counted_back(@logs, @start, line, [spares, spares])
   is_done = survives(changes, edit rng, () => cycle(spares))
   if is_done or saved_start() != @start {
     @start = model.latest_recovery(@logs, (process, position) => position <= counted[process])

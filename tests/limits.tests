@@ -52,7 +52,7 @@ test "each trim starts at the latest consistent checkpoints inside its limit tha
 
       spares = rng.below(2)
       line = model.latest_recovery(logs, (_, _) => true) else panic("there's always a line")
-      counted = model.counted_back(logs, history.start, line, spares)
+      counted = model.counted_back(logs, history.start, line, logs.map(_ => spares))
       if not model.is_no_later(counted, limit) { held_back += 1 }
 
       history.trim_within(limit, spares)

@@ -150,10 +150,10 @@ pub fn restore_points(log: [Entry]) -> List<Size> {
 
 // In each log, the position that's so many checkpoints before the line, or the start if it has too
 // few.
-pub fn counted_back(logs: [List<Entry>], start: Cut, line: Cut, spares: Size) -> Cut {
+pub fn counted_back(logs: [List<Entry>], start: Cut, line: Cut, spares: [Size]) -> Cut {
   List.filled_by(logs.size, process => {
     points = restore_points(logs[process]).filter(point => start[process] <= point <= line[process])
-    points.reversed().get(spares) else start[process]
+    points.reversed().get(spares[process]) else start[process]
   })
 }
 

@@ -46,7 +46,7 @@ fn expect_cuts(history: History, logs: [List<Entry>], seed: Int) {
 // These logs are too long for the model to try every cut, so it only does the counting.
 fn start_after_trim(logs: [List<Entry>], start: Cut, spares: Size) -> Cut {
   whole = History.new(logs)
-  counted = model.counted_back(logs, start, whole.rollback_line(), spares)
+  counted = model.counted_back(logs, start, whole.rollback_line(), logs.map(_ => spares))
   if model.is_consistent(logs, counted) { return counted }
   whole.latest_cut((process, position) => {
     position <= counted[process] and whole.can_restore(process, position)

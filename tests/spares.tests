@@ -110,7 +110,7 @@ test "each trim starts at the counted checkpoints, or else at the latest consist
       history.add(added_since(earlier, logs))
       spares = rng.below(4)
       line = model.latest_recovery(logs, (_, _) => true) else panic("there's always a line")
-      counted = model.counted_back(logs, history.start, line, spares)
+      counted = model.counted_back(logs, history.start, line, logs.map(_ => spares))
       if spares > 0 and counted != history.start { moved += 1 }
 
       history.trim(spares)
