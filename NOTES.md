@@ -1,7 +1,6 @@
 # Notes
 
 ## Open questions about the spec
-- **What if the checkpoints that a trim counts back to aren't consistent?** In `# !a # | ?a # #`, whose rollback line is [3, 3], 1 spare counts back to [1, 2], where a is received but not sent. The ticket would start there. But that would forget the receive and keep the send, so [1, 2] would be offered as a place to roll back to, and a would be listed as in flight and could be received twice. That breaks rules 1, 4 and 10. So on just those logs the start is the latest consistent set of checkpoints before the counted ones, here [1, 0]. No spare is lost, but a log can keep more than was asked for, and at worst the trim frees nothing.
 - **Should a watcher's logs be freed at the risk of missing a moment after a rollback?** README.md's `watch` keeps each log from where its process first met the condition, since a rollback to the start could make that position part of the moment. So a condition that one process meets early stops that log from being trimmed until the watch ends. Rule 14 comes first, and README.md gives a later limit for programs that never roll back.
 
 ## Rules that must always hold
@@ -28,7 +27,7 @@ After a trim, these are about the cuts from the start on, and the entries and me
 - A message may be lost, may overtake another, and may go to its own sender.
 - A carried message stays carried until a trim passes its receive, so a lost one is carried for good.
 - Every checkpoint before the rollback line counts as a spare, even a useless one. Spares are counted from that line, even if a limit is before it.
-- The number of spares is a `Size`, as positions are, so it can't be negative.
+- A number of spares is a `Size`, as positions are, so it can't be negative.
 - Ids are compared byte for byte, across all the logs.
 - If logs or an addition have several problems, one is shown. A loop is looked for last, and the one that's shown may start at any of its messages, and may not be the shortest.
 - If an addition repeats a send or a receive that the history has, the history's is named first.

@@ -45,6 +45,7 @@ A **cut** has a position for each log, which is the number of its entries that a
 | `trim()` | Forgets every entry inside the rollback line, which becomes the start. That can hide a moment that you're watching for. |
 | `trim(spares)` | The same, but keeps that many checkpoints before the line in each log. See [Spare checkpoints](#spare-checkpoints). |
 | `trim_within(limit, spares = 0)` | Trims to the latest consistent set of checkpoints that's inside the limit and keeps the spares. The limit is a cut, which needn't be consistent. See [Watching for a moment](#watching-for-a-moment). |
+| `trim_per_log(spares, limit = none)` | The same, with a list that has a number of spares for each log. A list of the wrong size fails with `BadSpares.wrong_size`, before any limit is checked. |
 | `History.resume(start, carried, logs)` | Makes a history from a start, its carried messages in any order, and the entries from there on. It fails as `new` does, or with a `BadStart`: `:wrong_size`, `:not_inside`, `:same_id` or `:same_send`. |
 | `start`, `ends()`, `logs`, `carried` | The start, the end of each log, the kept entries, and the carried messages in the order of their sends. |
 | `rollback_line()` | Returns the latest consistent set of checkpoints, as a cut. |
@@ -231,7 +232,8 @@ In case a checkpoint on the rollback line won't load, give each trim a number of
 
 `recover` above leaves the start where it is, so it keeps the spares. It steps back past each checkpoint that won't load, and saves nothing until the chosen ones have all loaded. Don't trim in a recovery, as that could forget the checkpoint that you're about to need.
 
-- **A trim may keep more than you asked for.** The start has to be consistent. If the checkpoints that it counts back to include a receive and not its send, it's the latest consistent set before them. At worst it doesn't move. For example, a process that stops taking checkpoints holds back any other that received what it sent after its oldest spare. A trim with fewer spares may get past that.
+- **A trim may keep more than you asked for.** The start has to be consistent. If the checkpoints that it counts back to include a receive and not its send, it's the latest consistent set before them. At worst it doesn't move.
+- **Give a process that has finished no spares,** as in `trim_per_log([1, 1, 0])`. One that stops taking checkpoints holds back, for good, any other that received what it sent after its oldest spare, and each trim then takes longer than the last. Have it take a checkpoint after its last send, and store that one with care, as there's none to fall back on.
 - **Only delete a checkpoint's file once you've saved a `start` that's past its position,** however many files that leaves. The search may choose any from there on, and it has an answer so long as none at the start is damaged.
 - **A damaged checkpoint still counts as a spare** while its entry is kept. To stop that, resume with the entry turned into `:local`.
 

@@ -4,11 +4,11 @@ part src/running_proof
 
 import ./cuts {
   BadStart, Carried, Cut, Entry, Event, History, Logs, Message, Problem, Timeline, are_matched,
-  carried_order_is_ignored, checkpoints_between, could_have_happened, crosses, fits, grown,
-  has_causes_first, has_event, has_position, has_room, includes, is_consistent_cut, is_counted_back,
-  is_direct_cause, is_in_flight, is_latest_start, is_message, is_possible_recovery, is_received_in,
-  is_recovery, is_restorable, is_tail, is_timeline_of, is_trimmed, is_useless, is_within,
-  keeps_spares, receives, sends, trimmed_could_have_happened, trimming_keeps_the_rest,
+  carried_order_is_ignored, checkpoints_between, could_have_happened, crosses, fits, for_each_log,
+  grown, has_causes_first, has_event, has_position, has_room, includes, is_consistent_cut,
+  is_counted_back, is_direct_cause, is_in_flight, is_latest_start, is_message, is_possible_recovery,
+  is_received_in, is_recovery, is_restorable, is_tail, is_timeline_of, is_trimmed, is_useless,
+  is_within, keeps_spares, receives, sends, trimmed_could_have_happened, trimming_keeps_the_rest,
 }
 
 // A function that takes a condition is proved for the conditions that the package passes to it.
@@ -267,7 +267,8 @@ pub fn trim_with_spares(edit history: History, spares: Size) {
 
   // It starts at the checkpoints that are counted back from the line, whenever they're consistent.
   claim every counted: Cut {
-    if is_consistent_cut(logs, counted) and are_counted_back(logs, line, spares, counted) {
+    if is_consistent_cut(logs, counted)
+        and are_counted_back(logs, line, for_each_log(logs, spares), counted) {
       history.start == counted
     }
   }
@@ -283,12 +284,12 @@ pub fn trim_with_spares(edit history: History, spares: Size) {
   }
 
   history.trim(spares)
-  proof latest_start_is_counted(logs, spares, history.start)
+  proof latest_start_is_counted(logs, for_each_log(logs, spares), history.start)
 }
 
-pub spec fn are_counted_back(logs: Logs, line: [Size], spares: Int, cut: [Size]) -> Bool {
-  cut.size == line.size and every process, position in cut {
-    is_counted_back(logs, process, line[process], spares, position)
+pub spec fn are_counted_back(logs: Logs, line: [Size], spares: [Size], cut: [Size]) -> Bool {
+  cut.size == line.size and spares.size == line.size and every process, position in cut {
+    is_counted_back(logs, process, line[process], spares[process], position)
   }
 }
 

@@ -1,4 +1,4 @@
-// Why logs, an addition, a cut or a start are refused.
+// Why logs, an addition, a cut, spares or a start are refused.
 
 part of cuts
 
@@ -56,6 +56,17 @@ BadCut is Shown {
       :before_the_start(process, start) =>
         "the cut is before the start of log {process}, which is at {start}"
     }
+  }
+}
+
+// A list of spares doesn't have one number for each log.
+pub type BadSpares =
+  | wrong_size(Size, Size)  // The sizes of the list and of the history.
+
+BadSpares is Shown {
+  fn text(self) -> Text {
+    :wrong_size(numbers, logs) = self
+    "the spares have {numbers.with_noun("number", "numbers")} for {logs.with_noun("log", "logs")}"
   }
 }
 
@@ -134,6 +145,13 @@ pub spec fn has_fault(logs: Logs, cut: [Size], fault: BadCut) -> Bool {
       and cut[process] < start
       and start == logs.start[process]
   }
+}
+
+pub spec fn has_bad_spares(logs: Logs, spares: [Size], fault: BadSpares) -> Bool {
+  fault is :wrong_size(numbers, log_count)
+    and numbers == spares.size
+    and log_count == logs.count()
+    and numbers != log_count
 }
 
 // Whether the start or the carried messages really have this fault.

@@ -166,7 +166,7 @@ proof fn timelines_join(logs: Logs, later: Logs, rest: Logs) {
   }
 }
 
-proof fn latest_start_is_counted(logs: Logs, spares: Int, start: [Size]) {
+proof fn latest_start_is_counted(logs: Logs, spares: [Size], start: [Size]) {
   claim every line: Cut, counted: Cut {
     if is_latest_start(logs, line, spares, none, start)
         and is_consistent_cut(logs, counted)

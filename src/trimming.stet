@@ -8,13 +8,16 @@ part of cuts
 // Every entry inside the new start is forgotten. The messages in flight across it are carried, and
 // the others that were sent inside it are forgotten.
 pub fn History.trim(edit self, spares: Size = 0) {
+  spec logs = (old self).kept()
+
   claim if spares == 0 { @start == (old self).rollback_line() }
-  claim is_latest_start((old self).kept(), (old self).rollback_line(), spares, none, @start)
-  claim is_trimmed((old self).kept(), @kept())
+  claim is_latest_start(logs, (old self).rollback_line(), for_each_log(logs, spares), none, @start)
+  claim is_trimmed(logs, @kept())
   claim never panics
   claim terminates
 
-  @move_start(if spares == 0 { @rollback_line() } else { @start_with(spares, none) })
+  if spares == 0 { return @move_start(@rollback_line()) }
+  @move_start(@start_with(List.filled(@logs.size, spares), none))
 }
 
 // Trims to the latest consistent set of checkpoints that's inside the limit and keeps the spares.
@@ -25,7 +28,7 @@ pub fn History.trim_within(edit self, limit: [Size], spares: Size = 0) fails Bad
   claim fails == not fits(logs, limit)
   claim if fails fault { has_fault(logs, limit, fault) and identical(self, old self) }
   claim if succeeds {
-    is_latest_start(logs, (old self).rollback_line(), spares, limit, @start)
+    is_latest_start(logs, (old self).rollback_line(), for_each_log(logs, spares), limit, @start)
   }
 
   claim if succeeds { is_within(@start, limit) and is_trimmed(logs, @kept()) }
@@ -33,6 +36,31 @@ pub fn History.trim_within(edit self, limit: [Size], spares: Size = 0) fails Bad
   claim terminates
 
   @check_fit(limit)
+  @move_start(@start_with(List.filled(@logs.size, spares), limit))
+}
+
+// Trims with a number of spares for each log, so that a process that has finished can have none.
+pub fn History.trim_per_log(edit self, spares: [Size], limit: [Size]? = none)
+    fails BadSpares | BadCut {
+  spec logs = (old self).kept()
+
+  claim succeeds == (spares.size == logs.count() and may_limit(logs, limit))
+  claim if fails BadSpares(fault) { has_bad_spares(logs, spares, fault) }
+  claim if fails BadCut(fault) {
+    spares.size == logs.count() and limit is some(cut) and has_fault(logs, cut, fault)
+  }
+
+  claim if fails { identical(self, old self) }
+  claim if succeeds {
+    is_latest_start(logs, (old self).rollback_line(), spares, limit, @start)
+  }
+
+  claim if succeeds { is_inside(@start, limit) and is_trimmed(logs, @kept()) }
+  claim never panics
+  claim terminates
+
+  if spares.size != @logs.size { fail BadSpares.wrong_size(spares.size, @logs.size) }
+  if limit is some(cut) { @check_fit(cut) }
   @move_start(@start_with(spares, limit))
 }
 
@@ -80,16 +108,16 @@ fn History.move_start(edit self, take cut: Cut) {
   }
 }
 
-fn History.start_with(self, spares: Size, limit: [Size]?) -> Cut {
+fn History.start_with(self, spares: [Size], limit: [Size]?) -> Cut {
   spec line = @rollback_line()
 
-  proved require if limit is some(cut) { fits(@kept(), cut) }
+  proved require spares.size == @logs.size and may_limit(@kept(), limit)
   claim is_latest_start(@kept(), line, spares, limit, result)
   claim is_recovery(@kept(), result) and is_inside(result, limit)
 
   var bound = @rollback_line()
   for process in 0..@logs.size {
-    oldest = @count_back(process, bound[process], spares)
+    oldest = @count_back(process, bound[process], spares[process])
     bound[process] = if limit is some(cut) { min(oldest, cut[process]) } else { oldest }
   }
 
@@ -162,20 +190,22 @@ pub spec fn is_counted_back(
 }
 
 // The cut isn't past the line in any log, nor past any of that many checkpoints before it.
-pub spec fn keeps_spares(logs: Logs, line: [Size], spares: Int, cut: [Size]) -> Bool {
-  is_within(cut, line) and every process in 0..line.size, position: Int {
-    if is_restorable(logs, process, position)
-        and checkpoints_between(logs, process, position, line[process]) <= spares {
-      cut[process] <= position
+pub spec fn keeps_spares(logs: Logs, line: [Size], spares: [Size], cut: [Size]) -> Bool {
+  is_within(cut, line)
+    and spares.size == line.size
+    and every process in 0..line.size, position: Int {
+      if is_restorable(logs, process, position)
+          and checkpoints_between(logs, process, position, line[process]) <= spares[process] {
+        cut[process] <= position
+      }
     }
-  }
 }
 
 // The latest consistent set of checkpoints that's inside the limit and keeps the spares.
 pub spec fn is_latest_start(
   logs: Logs,
   line: [Size],
-  spares: Int,
+  spares: [Size],
   limit: [Size]?,
   start: [Size],
 ) -> Bool {
@@ -188,11 +218,17 @@ pub spec fn is_latest_start(
 pub spec fn may_start_at(
   logs: Logs,
   line: [Size],
-  spares: Int,
+  spares: [Size],
   limit: [Size]?,
   cut: [Size],
 ) -> Bool {
   is_recovery(logs, cut) and is_inside(cut, limit) and keeps_spares(logs, line, spares, cut)
+}
+
+pub spec fn for_each_log(logs: Logs, spares: Size) -> [Size] { logs.start.map(_ => spares) }
+
+pub spec fn may_limit(logs: Logs, limit: [Size]?) -> Bool {
+  if limit is some(cut) { fits(logs, cut) } else { true }
 }
 
 pub spec fn is_inside(cut: [Size], limit: [Size]?) -> Bool {

@@ -72,6 +72,8 @@ fn main() {
   _ = history.in_flight([3, 0]) catch fault { Console.print("{fault}") }
   _ = History.new([[:receive("a")]]) catch problem { Console.print("{problem}") }
   history.trim_within([1, 2])
+  history.trim_per_log([1]) catch fault { Console.print("{fault}") }
+  history.trim_per_log([1, 0], [2, 2])
   history.trim(spares: 1)
   Console.print("{history.start}")
   history.trim()
@@ -98,6 +100,7 @@ true
 [a is sent at entry 0 of log 0 and received at entry 0 of log 1]
 the cut is past the end of log 0
 message a is received at entry 0 of log 0, but no log sends it
+the spares have 1 number for 2 logs
 [0, 0]
 [2, 2]
 END

@@ -160,6 +160,24 @@ fn running() {
   })
 }
 
+// Process 2 starts the others, and is then done.
+fn one_finished() {
+  Console.print("a finished process, and {size.with_commas()} additions")
+  starter: List<Entry> = [:checkpoint, :checkpoint, :checkpoint, :send("go"), :checkpoint]
+  var history = History.new([[:receive("go")], [], starter])
+  confirm("add and trim_per_log", () => {
+    for round in 0..size {
+      history.add([[:send("m{round}"), :checkpoint], [:receive("m{round}"), :checkpoint]])
+      history.trim_per_log([1, 1, 0])
+    }
+
+    last = "m{size - 1}"
+    history.start == [999_999, 999_998, 5]
+      and history.logs == [[:send(last), :checkpoint], [:receive(last), :checkpoint], []]
+      and history.carried.is_empty()
+  })
+}
+
 // Many processes have three checkpoints each.
 fn crowd() {
   var history = load("a crowd", List.filled(size, List.filled(3, Entry.checkpoint)))
@@ -195,6 +213,7 @@ fn main() {
   relay()
   chatter()
   running()
+  one_finished()
   crowd()
   backlog()
 }

@@ -50,12 +50,19 @@ test "each trim starts at the latest consistent checkpoints inside its limit tha
         logs[process].size - rng.below(history.logs[process].size + 1)
       })
 
-      spares = rng.below(2)
+      is_per_log = rng.chance(0.5)
+      same = rng.below(2)
+      spares: List<Size> = logs.map(_ => if is_per_log { rng.below(3) } else { same })
       line = model.latest_recovery(logs, (_, _) => true) else panic("there's always a line")
-      counted = model.counted_back(logs, history.start, line, logs.map(_ => spares))
+      counted = model.counted_back(logs, history.start, line, spares)
       if not model.is_no_later(counted, limit) { held_back += 1 }
 
-      history.trim_within(limit, spares)
+      if is_per_log {
+        history.trim_per_log(spares, limit)
+      } else {
+        history.trim_within(limit, same)
+      }
+
       expect history.start == model.latest_recovery(logs, (process, position) => {
         position <= counted[process] and position <= limit[process]
       })

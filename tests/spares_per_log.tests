@@ -1,17 +1,40 @@
 // Trims with a number of spares for each log.
-import cuts { Cut, History }
+import cuts { BadCut, BadSpares, History }
 import random
 import ./model
 import ./samples { added_since, parse, random_run }
 
-// One number has to do for every log.
-fn keep(edit history: History, spares: [Size]) { history.trim(spares.max() else 0) }
+const three_rounds = "!a # !b # !c # | ?a # ?b # ?c #"
+
+fn trimmed(spares: [Size], limit: [Size]? = none) -> History {
+  var history = History.new(parse(three_rounds))
+  history.trim_per_log(spares, limit)
+  history
+}
+
+test "each log keeps its own number of spares, with or without a limit" {
+  expect trimmed([0, 2]).start == [6, 2]
+  expect trimmed([0, 2]).carried.map(message => message.id) == ["b", "c"]
+  expect trimmed([0, 2], [5, 6]).start == [4, 2]
+  expect trimmed([2, 0]).start == [2, 2]
+  expect trimmed([0, Size.largest()]).start == [6, 0]
+}
+
+test "spares of the wrong size are refused before the limit, and a refusal changes nothing" {
+  var history = History.new(parse(three_rounds))
+  expect history.trim_per_log([1]) fails BadSpares.wrong_size(1, 2)
+  expect history.trim_per_log([1, 1, 1], [7]) fails BadSpares.wrong_size(3, 2)
+  expect history.trim_per_log([1, 1], [7]) fails BadCut.wrong_size(1, 2)
+  expect history.trim_per_log([1, 1], [7, 6]) fails :past_the_end(0)
+  expect history.start == [0, 0] and history.logs == parse(three_rounds)
+  expect "{BadSpares.wrong_size(1, 2)}" == "the spares have 1 number for 2 logs"
+}
 
 test "a finished process that has no spares holds nobody back" {
   var history = History.new(parse("?go | | # # # !go #"))
   for round in 0..100 {
     history.add(parse("!m{round} # | ?m{round} #"))
-    keep(edit history, [1, 1, 0])
+    history.trim_per_log([1, 1, 0])
   }
 
   expect history.start == [199, 198, 5] and history.carried == []
@@ -30,7 +53,7 @@ test "each trim frees all that it can, given each log's own spares" {
       counted = model.counted_back(logs, history.start, line, spares)
       if spares.min() != spares.max() and counted != history.start { uneven += 1 }
 
-      keep(edit history, spares)
+      history.trim_per_log(spares)
       expect history.start
         == model.latest_recovery(logs, (process, position) => position <= counted[process])
       expect history.in_flight(line) == model.in_flight(logs, line)
