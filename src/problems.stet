@@ -148,10 +148,8 @@ pub spec fn has_fault(logs: Logs, cut: [Size], fault: BadCut) -> Bool {
 }
 
 pub spec fn has_bad_spares(logs: Logs, spares: [Size], fault: BadSpares) -> Bool {
-  fault is :wrong_size(numbers, log_count)
-    and numbers == spares.size
-    and log_count == logs.count()
-    and numbers != log_count
+  :wrong_size(numbers, log_count) = fault
+  numbers == spares.size and log_count == logs.count() and numbers != log_count
 }
 
 // Whether the start or the carried messages really have this fault.

@@ -117,6 +117,14 @@ fn History.start_with(self, spares: [Size], limit: [Size]?) -> Cut {
 
   var bound = @rollback_line()
   for process in 0..@logs.size {
+    invariant bound.size == line.size and bound[process..] == line[process..]
+    invariant every at in 0..process {
+      any oldest: Size {
+        is_counted_back(@kept(), at, line[at], spares[at], oldest)
+          and bound[at] == if limit is some(cut) { min(oldest, cut[at]) } else { oldest }
+      }
+    }
+
     oldest = @count_back(process, bound[process], spares[process])
     bound[process] = if limit is some(cut) { min(oldest, cut[process]) } else { oldest }
   }
