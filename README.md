@@ -278,8 +278,9 @@ These hold for all logs. After a trim, they're about the cuts from the start on,
 **Accepting logs**
 - Logs are accepted exactly when they could have happened: no id is sent or received twice, every receive has a send, and all the entries can be put in one order that has each after its causes. So accepted logs have no causal loop.
 - An addition is accepted exactly when the longer logs could have happened and none would end past 2^56. The history then has just those logs. A refused addition changes nothing.
+- `add_from` is accepted exactly when there's a position for each list, none is past its log's end, and `add` would accept the entries past those ends. It adds just those, so a log ends at its old end or its list's, whichever is later. A refusal changes nothing, and names the first list that begins too late, if any does and the size is right.
 - `resume` is accepted exactly when the start has a position for each log, the carried messages were sent inside the start and share no id or send, and `add` would accept the entries.
-- Whenever logs, an addition, a start or a cut are refused, the problem that you're shown is really there.
+- Whenever logs, an addition, a start, a cut or spares are refused, the problem that you're shown is really there.
 
 **Answers**
 - No cut that's returned includes an event without all its causes, however far back they're followed. An event's causes are the earlier entries of its log, the send of what it receives, and their causes in turn.
@@ -296,21 +297,25 @@ These hold for all logs. After a trim, they're about the cuts from the start on,
 
 **Trimming, resuming and rolling back**
 - A trim with no spares moves the start to the rollback line. With spares, it counts that many checkpoints back from the line in each log, and starts there if those are consistent. If they aren't, it starts at the latest consistent set before them, which may free nothing.
+- With a limit, or a number of spares for each log, the start is the latest consistent set of checkpoints that's inside the limit and keeps the spares. So no entry from the limit on is forgotten. Such a trim is refused exactly when the spares are of the wrong size or else the limit doesn't fit, and then changes nothing.
 - A trim keeps exactly the entries from the new start on. It carries exactly the messages in flight across that start, in the order of their sends.
 - A trim never forgets a spare that you asked for. If a process could restore one of that many checkpoints before the rollback line, it still can afterward. Useless and damaged checkpoints count toward that number.
 - Resuming from a history's own start, carried messages in any order and entries gives the same history.
 - However you add, trim and resume in that way, if you reuse no id, you get the same answers as if nothing had been trimmed. That goes for whether an addition is accepted, the rollback line, the useless checkpoints among those kept, and the consistency and messages in flight of every cut from the start on.
+- If no trim has passed a position where your condition holds, the earliest cut is the same as if nothing had been trimmed.
 - Unless a checkpoint at the start is damaged, the search that `recover` makes finds a cut, and it's the same as if nothing had been trimmed.
 - The `resume` that undoes the entries after a consistent set of checkpoints, as in `recover`, is always accepted. It leaves the start where it is, makes that cut the rollback line, and leaves the same messages in flight across it. One that drops every entry after a plain trim is accepted too, and carries what was in flight across the line.
 
 ### Where the proofs stop
 - "The same as if nothing had been trimmed" isn't proved across a rollback, or any other resume from entries that you've changed. From then on, it compares with the history that you resumed.
-- Writing a history to a file and reading it back isn't proved. The JSON example above is tested.
+- The example programs aren't proved themselves. That includes their files, the order of their steps, the letters that they keep and the limits that they work out.
 - The two searches are proved for a condition that looks its answer up in any set of positions, which stands for every condition that always returns. `stet prove` notes that a few lines of src/earliest.stet aren't proved where nothing calls them. They're proved for the call in proved.stet.
 
 To read the claims themselves, see the top of each function, and proved.stet for those that compare several calls. Their terms are defined at the ends of cuts.stet and of the files in src/.
 
 ## What's only tested
+- That wherever the power fails in `cycle` or `recover`, a recovery gives the cut of the whole logs, keeps the spares and has every letter to deliver. demo/running.tests tries that with two processes and damaged checkpoints.
+- That `watch` finds the earliest cut of the whole logs, even after a rollback, and that the later limit does if there's no rollback (demo/watching.tests).
 - That taking useless checkpoints out of the logs altogether only shifts the rollback line's positions.
 - That adding the sends that a crash lost after a log's last checkpoint gives the same rollback line as the whole logs.
 - Which problem is shown when logs, a start or a cut have several, and the wording of the error messages.

@@ -3,12 +3,13 @@
 part src/running_proof
 
 import ./cuts {
-  BadStart, Carried, Cut, Entry, Event, History, Logs, Message, Problem, Timeline, are_matched,
-  carried_order_is_ignored, checkpoints_between, could_have_happened, crosses, fits, for_each_log,
-  grown, has_causes_first, has_event, has_position, has_room, includes, is_consistent_cut,
-  is_counted_back, is_direct_cause, is_in_flight, is_latest_start, is_message, is_possible_recovery,
-  is_received_in, is_recovery, is_restorable, is_tail, is_timeline_of, is_trimmed, is_useless,
-  is_within, keeps_spares, receives, sends, trimmed_could_have_happened, trimming_keeps_the_rest,
+  BadCut, BadSpares, BadStart, Carried, Cut, Entry, Event, History, Logs, Message, Problem,
+  Timeline, are_matched, carried_order_is_ignored, checkpoints_between, could_have_happened,
+  crosses, fits, for_each_log, grown, has_causes_first, has_event, has_position, has_room, includes,
+  is_consistent_cut, is_counted_back, is_direct_cause, is_in_flight, is_latest_start, is_message,
+  is_possible_recovery, is_received_in, is_recovery, is_restorable, is_tail, is_timeline_of,
+  is_trimmed, is_useless, is_within, keeps_spares, leaves_no_gap, unseen, receives, sends,
+  trimmed_could_have_happened, trimming_keeps_the_rest,
 }
 
 // A function that takes a condition is proved for the conditions that the package passes to it.
@@ -168,6 +169,33 @@ pub fn trim_one(whole: History, edit running: History, spares: Size) {
   proof trimming_twice(whole.kept(), before, running.kept())
 }
 
+pub fn trim_one_within(whole: History, edit running: History, limit: Cut, spares: Size)
+    fails BadCut {
+  proved require is_trimmed(whole.kept(), running.kept())
+  claim is_trimmed(whole.kept(), running.kept())
+
+  spec before = running.kept()
+  running.trim_within(limit, spares)
+  proof trimming_twice(whole.kept(), before, running.kept())
+}
+
+pub fn trim_one_per_log(whole: History, edit running: History, spares: [Size], limit: [Size]?)
+    fails BadSpares | BadCut {
+  proved require is_trimmed(whole.kept(), running.kept())
+  claim is_trimmed(whole.kept(), running.kept())
+
+  spec before = running.kept()
+  running.trim_per_log(spares, limit)
+  proof trimming_twice(whole.kept(), before, running.kept())
+}
+
+// So `add_from` is the same call of `add` for both, and `add_to_both` covers it.
+pub proof fn both_skip_the_same(whole: Logs, running: Logs, from: [Size], lists: [List<Entry>]) {
+  require is_trimmed(whole, running)
+  claim leaves_no_gap(running, from, lists.size) == leaves_no_gap(whole, from, lists.size)
+  claim unseen(running, from, lists) == unseen(whole, from, lists)
+}
+
 // Returns whether each of them accepted the addition.
 pub fn add_to_both(
   edit whole: History,
@@ -273,24 +301,85 @@ pub fn trim_with_spares(edit history: History, spares: Size) {
     }
   }
 
-  // It never forgets the checkpoint on the line, or one of that many before it.
-  claim every process: Size, position: Size {
-    if (old history).can_restore(process, position)
-        and position <= line[process]
-        and range_list(position, line[process]).count(at => is_restorable(logs, process, at))
-          <= spares {
-      history.can_restore(process, position)
-    }
-  }
+  claim has_kept_spares(logs, line, for_each_log(logs, spares), history.kept())
 
   history.trim(spares)
   proof latest_start_is_counted(logs, for_each_log(logs, spares), history.start)
+  proof spares_are_restorable(logs, line, for_each_log(logs, spares), history.kept())
+}
+
+// A trim forgets no spare, and no entry from its limit on.
+pub fn trim_with_limit(edit history: History, limit: Cut, spares: Size) fails BadCut {
+  spec logs = (old history).kept()
+  spec line = (old history).rollback_line()
+
+  claim if succeeds {
+    has_kept_spares(logs, line, for_each_log(logs, spares), history.kept())
+  }
+
+  claim if succeeds { has_kept_from(logs, limit, history.kept()) }
+
+  history.trim_within(limit, spares)
+  proof spares_are_restorable(logs, line, for_each_log(logs, spares), history.kept())
+}
+
+pub fn trim_with_own_spares(edit history: History, spares: [Size], limit: [Size]?)
+    fails BadSpares | BadCut {
+  spec logs = (old history).kept()
+  spec line = (old history).rollback_line()
+
+  claim if succeeds { has_kept_spares(logs, line, spares, history.kept()) }
+  claim if succeeds and limit is some(cut) { has_kept_from(logs, cut, history.kept()) }
+
+  history.trim_per_log(spares, limit)
+  proof spares_are_restorable(logs, line, spares, history.kept())
+}
+
+// The checkpoint on the line can still be restored, and so can each log's spares before it.
+pub spec fn has_kept_spares(logs: Logs, line: [Size], spares: [Size], kept: Logs) -> Bool {
+  spares.size == line.size and every process in 0..line.size, position: Size {
+    if is_restorable(logs, process, position)
+        and position <= line[process]
+        and range_list(position, line[process]).count(at => is_restorable(logs, process, at))
+          <= spares[process] {
+      is_restorable(kept, process, position)
+    }
+  }
+}
+
+pub spec fn has_kept_from(logs: Logs, limit: [Size], kept: Logs) -> Bool {
+  every event: Event {
+    if has_event(logs, event) and not includes(limit, event) {
+      has_event(kept, event) and kept.entry(event) == logs.entry(event)
+    }
+  }
 }
 
 pub spec fn are_counted_back(logs: Logs, line: [Size], spares: [Size], cut: [Size]) -> Bool {
   cut.size == line.size and spares.size == line.size and every process, position in cut {
     is_counted_back(logs, process, line[process], spares[process], position)
   }
+}
+
+// A watcher never trims past a position where its condition holds, so it misses nothing. This says
+// nothing of the entries after the start, which a rollback may have changed.
+pub fn trimming_keeps_the_moment(
+  whole: History,
+  running: History,
+  positions: Set<(Size, Size)>,
+) -> (Cut?, Cut?) {
+  proved require is_trimmed(whole.kept(), running.kept())
+  proved require every (process, position) in positions {
+    if has_position(whole.kept(), process, position) { running.start[process] <= position }
+  }
+
+  claim result.0 == result.1
+
+  proof same_cuts(whole.kept(), running.kept())
+  (
+    whole.earliest_cut((process, position) => positions.has((process, position))),
+    running.earliest_cut((process, position) => positions.has((process, position))),
+  )
 }
 
 // Unless a checkpoint at the start is damaged, there's a line without the damaged ones, and it's

@@ -61,6 +61,14 @@ pub fn History.add_from(edit self, from: [Size], take lists: List<List<Entry>>)
 
   claim succeeds == (leaves_no_gap(before, from, old lists.size) and could_have_happened(logs))
   claim if succeeds { @kept() == logs }
+
+  // However often a list is added, its log ends no later than the list does, or than it did.
+  claim if succeeds {
+    every process, list in old lists {
+      @kept().end(process) == max(end_or_zero(before, process), from[process] + list.size)
+    }
+  }
+
   claim if fails BadAddition(fault) { has_bad_addition(before, from, old lists.size, fault) }
   claim if fails Problem(problem) {
     leaves_no_gap(before, from, old lists.size) and has_problem(logs, problem)

@@ -184,6 +184,27 @@ proof fn latest_start_is_counted(logs: Logs, spares: [Size], start: [Size]) {
   }
 }
 
+proof fn spares_are_restorable(logs: Logs, line: [Size], spares: [Size], kept: Logs) {
+  require is_trimmed(logs, kept) and keeps_spares(logs, line, spares, kept.start)
+  claim has_kept_spares(logs, line, spares, kept)
+
+  prove every process in 0..line.size, position in 0..=line[process] {
+    range_list(position, line[process]).count(at => is_restorable(logs, process, at))
+      == checkpoints_between(logs, process, position, line[process])
+  } by {
+    checkpoints_are_counted(logs, process, position, line[process])
+  }
+}
+
+proof fn checkpoints_are_counted(logs: Logs, process: Int, from: Int, to: Int) {
+  require from <= to
+  claim range_list(from, to).count(at => is_restorable(logs, process, at))
+    == checkpoints_between(logs, process, from, to)
+  decreases to - from
+
+  if from < to { checkpoints_are_counted(logs, process, from + 1, to) }
+}
+
 // The events inside the cut can keep the order that they had.
 proof fn undoing_keeps_the_rest(logs: Logs, cut: [Size], head: Logs) {
   require could_have_happened(logs) and is_recovery(logs, cut)
