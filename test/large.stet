@@ -49,6 +49,11 @@ fn spare_dominoes() {
       history.start == [0, 0] and history.rollback_line() == history.ends()
     })
   }
+
+  confirm("trim_within", () => {
+    history.trim_within([3 * size - 1, 3 * size])
+    history.start == [0, 0]
+  })
 }
 
 // Each process waits for the next, and the last waits for the first if the ring is closed.
@@ -160,6 +165,21 @@ fn running() {
   })
 }
 
+// The whole logs are given again, after half of them were added and trimmed away.
+fn overlap() {
+  sends =
+    List.filled_by(2 * size, at => if at % 2 == 0 { Entry.send("m{at}") } else { :checkpoint })
+  receives = sends.map(entry => if entry is :send(id) { Entry.receive(id) } else { entry })
+  var history = load("an overlap", [copy sends[..size], copy receives[..size]])
+  history.trim()
+  for what in ["half known", "all known"] {
+    confirm("add_from, {what}", () => {
+      history.add_from([0, 0], [copy sends, copy receives])
+      history.start == [size, size] and history.rollback_line() == [2 * size, 2 * size]
+    })
+  }
+}
+
 // Process 2 starts the others, and is then done.
 fn one_finished() {
   Console.print("a finished process, and {size.with_commas()} additions")
@@ -213,6 +233,7 @@ fn main() {
   relay()
   chatter()
   running()
+  overlap()
   one_finished()
   crowd()
   backlog()
