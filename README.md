@@ -56,7 +56,7 @@ A **cut** has a position for each log, which is the number of its entries that a
 | `is_consistent(cut)` | Says whether a cut is consistent. |
 | `in_flight(cut)` | Lists the messages that are sent inside a cut, and received after it or never. They may be carried ones. |
 
-A call that takes a cut or a limit fails with a `BadCut` unless it has a position in every log, from its start to its end. A refusal changes nothing. An addition or `resume` also fails with `:too_long` if a log would end past 2^56, the largest `Size`.
+The last two, and a trim with a limit, fail with a `BadCut` unless the cut has a position in every log, from its start to its end. A refusal changes nothing. An addition or `resume` also fails with `:too_long` if a log would end past 2^56, the largest `Size`.
 
 Leave the entries where they are:
 - **Don't trim logs by hand.** A message whose receive was trimmed away looks lost, so `in_flight` lists it, and you'd deliver it twice. Use `trim` and `resume`.
@@ -268,6 +268,7 @@ fn main() {
   Console.print("{watch(edit history, 0, is_awaited) else []}")  // [1, 2]
 }
 ```
+- **Your condition has to answer for every position from the start on,** even after a crash. If it looks things up in your logs, save those things as `save` does the letters.
 - **Once it has found the cut, it trims no more,** and gives that cut again. Go back to plain trims when you've dealt with it.
 - **A log is kept from where its process first meets the condition,** even if that's always true of it, or has long been false again. After a rollback, that position could still be part of the moment.
 - **If you never roll back, a later limit is safe too,** and often frees much more. It's the answer of `history.earliest_cut((process, position) => position == ends[process] or holds(process, position))`, where `ends` is `history.ends()`. That search always has one.

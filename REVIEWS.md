@@ -1,4 +1,5 @@
 # Reviews
+Gaps 1, 2, 5, 6 and 7 have since been mended, by "Mend five faults in trimming and recovering".
 
 ## 2027-01-09, after "Let a trim keep spare checkpoints"
 **No bug found.** The gaps below are all named in README.md or NOTES.md, but could hurt a user. Logs are written as in TICKET.md.
