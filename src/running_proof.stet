@@ -108,9 +108,6 @@ proof fn new_ids_are_matched(logs: Logs, kept: Logs, more: [List<Entry>], later:
   trimming_keeps_the_rest(logs, kept)
   growth_adds(logs, more, later)
   growth_adds(kept, more, rest)
-  prove every event: Event, entry: Entry {
-    is_added(kept, more, event, entry) == is_added(logs, more, event, entry)
-  }
 
   prove every id: Text, event: Event {
     if is_received_in(logs, kept.start, id) {
@@ -191,18 +188,7 @@ proof fn spares_are_restorable(logs: Logs, line: [Size], spares: [Size], kept: L
   prove every process in 0..line.size, position in 0..=line[process] {
     range_list(position, line[process]).count(at => is_restorable(logs, process, at))
       == checkpoints_between(logs, process, position, line[process])
-  } by {
-    checkpoints_are_counted(logs, process, position, line[process])
   }
-}
-
-proof fn checkpoints_are_counted(logs: Logs, process: Int, from: Int, to: Int) {
-  require from <= to
-  claim range_list(from, to).count(at => is_restorable(logs, process, at))
-    == checkpoints_between(logs, process, from, to)
-  decreases to - from
-
-  if from < to { checkpoints_are_counted(logs, process, from + 1, to) }
 }
 
 // The events inside the cut can keep the order that they had.
