@@ -4,7 +4,7 @@
 - **Should a watcher's logs be freed at the risk of missing a moment after a rollback?** README.md's `watch` keeps each log from where its process first met the condition, since a rollback to the start could make that position part of the moment. So a condition that one process meets early stops that log from being trimmed until the watch ends. Rule 14 comes first, and README.md gives a later limit for programs that never roll back.
 
 ## Rules that must always hold
-After a trim, these are about the cuts from the start on, and the entries and messages that are kept or carried.
+After a trim, rules 1 to 9 are about the cuts from the start on, and the entries and messages that are kept or carried.
 1. No cut that I'm given includes an event without all its causes.
 2. A rollback line is made of checkpoints, and keeps as much of every log as any consistent choice of checkpoints could.
 3. The earliest cut meets my condition in every process, and no consistent cut that meets it is earlier in any log. I'm told that there's none only if there's none.
