@@ -83,6 +83,15 @@ test "a recovery steps past a damaged checkpoint, even after a crash while they 
     == Recovery { cut: [4, 4], to_deliver: [] }
 }
 
+test "going back to a spare delivers the carried messages and the kept ones" {
+  log_entries(parse("!a # !b # | # ?a ?b #"))
+  cycle(1)
+  Disk.restart(0)
+  expect recover((process, position) => (process, position) != (1, 4))
+    == Recovery { cut: [4, 1], to_deliver: [("a", letter_for("a", 0)), ("b", hello)] }
+  expect saved_start() == [2, 1]
+}
+
 test "a recovery that runs out of checkpoints changes nothing" {
   keep_one_spare()
   log_entries(parse("!d # | ?d"))

@@ -11,6 +11,15 @@ test "a moment is found though a trim came between its positions" {
   expect history.start == [0, 1]
 }
 
+test "a watcher keeps its spares, and each log from where the condition was first met" {
+  logs = parse("!a # !b # !c # | ?a # ?b # ?c #")
+  var never_met = History.new(logs), met_by_one = History.new(logs)
+  expect watch(edit never_met, 1, (_, _) => false) is none
+  expect never_met.start == [4, 4]
+  expect watch(edit met_by_one, 1, (process, _) => process == 0) is none
+  expect met_by_one.start == [0, 0]
+}
+
 // Rare enough that it's often met late, or never.
 fn draw_flags(edit rng: random.Rng, count: Size) -> List<Bool> {
   List.filled_by(count, _ => rng.chance(0.15))

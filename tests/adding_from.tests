@@ -1,5 +1,5 @@
 // Additions that say where each list begins.
-import cuts { BadAddition, Cut, History }
+import cuts { BadAddition, Cut, History, Message }
 import random
 import ./model
 import ./samples { at, parse, random_run }
@@ -78,4 +78,27 @@ test "a run that's added in overlapping parts is that of its whole logs" {
       == List.filled_by(logs.size, process => copy logs[process][start[process]..])
     expect history.in_flight(history.ends()) == model.in_flight(logs, history.ends())
   }
+}
+
+test "a loop among the new entries is shown at its true positions" {
+  var history = History.new(parse("!a # | ?a #"))
+  history.trim()
+  expect history.add_from([1, 1], parse("# ?x !y | # ?y !x")) fails :causal_loop([
+    Message { id: "y", send: at(0, 3), receive: at(1, 2) },
+    Message { id: "x", send: at(1, 3), receive: at(0, 2) },
+  ])
+
+  expect history.ends() == [2, 2]
+}
+
+test "the receive of a carried message may be given again, but not at a later position" {
+  var history = History.new(parse("!a # | #"))
+  history.trim()
+  expect history.carried.map(message => message.id) == ["a"]
+  for _ in 0..2 {
+    history.add_from([2, 0], parse("| # ?a"))
+    expect history.ends() == [2, 2]
+  }
+
+  expect history.add_from([2, 2], parse("| ?a")) fails :received_twice("a", at(1, 1), at(1, 2))
 }

@@ -74,3 +74,20 @@ test "each trim starts at the latest consistent checkpoints inside its limit tha
 
   expect held_back > 100
 }
+
+test "with no processes, the limit and the list of spares are empty" {
+  var history = History.new([])
+  history.trim_within([])
+  history.trim_per_log([])
+  expect history.trim_within([0]) fails :wrong_size(1, 0)
+  history.add_from([0], parse("#"))
+  expect history.ends() == [1]
+}
+
+test "a limit may leave a message to its own sender carried" {
+  var history = History.new(parse("!a # ?a #"))
+  history.trim_within([3])
+  expect history.start == [2] and history.carried == [Carried { id: "a", send: at(0, 0) }]
+  history.trim()
+  expect history.start == [4] and history.carried == []
+}

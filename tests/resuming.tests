@@ -1,5 +1,6 @@
 // trimming.tests also runs its cases on a resumed history.
-import cuts { Carried, Cut, History, Message }
+import bytes { Bytes }
+import cuts { Carried, Cut, Entry, History, Message }
 import ./samples { at, parse }
 
 fn from(id: Str, process: Size, index: Size) -> Carried { Carried { id, send: at(process, index) } }
@@ -74,4 +75,21 @@ test "a log may end at the largest position, and no further" {
   history.trim()
   expect history.carried == [from("b", 0, last - 2)]
   expect refusal([last], [], ".") == "log 0 would end past position 72057594037927936"
+}
+
+data Saved is Bytes { start: Cut, carried: List<Carried>, logs: List<List<Entry>> }
+
+test "carried and kept messages are listed log by log, before and after a save as bytes" {
+  var history = History.new(parse("!a # !c ?d | !b # !d ?a"))
+  history.trim()
+  if each(false, true) {
+    stored =
+      bytes.encode(Saved { start: history.start, carried: history.carried, logs: history.logs })
+    saved = bytes.try_decode<Saved>(stored) else panic("what was saved can be read")
+    history = History.resume(saved.start, saved.carried, saved.logs)
+  }
+
+  expect not history.is_consistent([4, 2])
+  expect history.in_flight([4, 2]).map(message => message.id) == ["a", "c", "b"]
+  expect history.in_flight([4, 4]).map(message => message.id) == ["c", "b"]
 }

@@ -63,3 +63,13 @@ test "each trim frees all that it can, given each log's own spares" {
 
   expect uneven > 100
 }
+
+test "a process that joins needs its own spares, and a place in the limit" {
+  var history = History.new(parse(three_rounds))
+  history.trim(1)
+  history.add(parse("| | # #"))
+  expect history.trim_per_log([1, 1]) fails BadSpares.wrong_size(2, 3)
+  expect history.trim_per_log([0, 0, 1], [3, 6, 2]) fails :before_the_start(0, 4)
+  history.trim_per_log([0, 0, 1], [6, 5, 2])
+  expect history.start == [6, 4, 1] and history.carried.map(message => message.id) == ["c"]
+}
