@@ -310,9 +310,9 @@ These hold for all logs. After a trim, they're about the cuts from the start on,
 ### Where the proofs stop
 - "The same as if nothing had been trimmed" isn't proved across a rollback, or any other resume from entries that you've changed. From then on, it compares with the history that you resumed.
 - The example programs aren't proved themselves. That includes their files, the order of their steps, the letters that they keep and the limits that they work out.
-- The two searches are proved for a condition that looks its answer up in any set of positions, which stands for every condition that always returns. `stet prove` notes that a few lines of src/earliest.stet aren't proved where nothing calls them. They're proved for the call in proved.stet.
+- The two searches are proved for a condition that looks its answer up in any set of positions, which stands for every condition that always returns. `stet prove` notes that a few lines of src/earliest.stet aren't proved where nothing calls them. They're proved for the call in proved/conditions.stet.
 
-To read the claims themselves, see the top of each function, and proved.stet for those that compare several calls. Their terms are defined at the ends of cuts.stet and of the files in src/.
+To read the claims themselves, see the top of each function, and proved/ for those that compare several calls. Their terms are defined at the ends of cuts.stet and of the files in src/.
 
 ## What's only tested
 - That wherever the power fails in `cycle` or `recover`, a recovery gives the cut of the whole logs, keeps the spares and has every letter to deliver. demo/running.tests tries that with two processes and damaged checkpoints.

@@ -1,4 +1,4 @@
-// The lemmas behind proved.stet's rules about a running history.
+// The lemmas behind running.stet.
 
 part of proved
 
@@ -160,59 +160,5 @@ proof fn timelines_join(logs: Logs, later: Logs, rest: Logs) {
     prove has_causes_first(later, inside)
     prove has_causes_first(later, second.events)
     prove is_timeline_of(later, Timeline { events: inside + second.events })
-  }
-}
-
-proof fn latest_start_is_counted(logs: Logs, spares: [Size], start: [Size]) {
-  claim every line: Cut, counted: Cut {
-    if is_latest_start(logs, line, spares, none, start)
-        and is_consistent_cut(logs, counted)
-        and are_counted_back(logs, line, spares, counted) {
-      start == counted
-    }
-  } by {
-    // A checkpoint before a counted one is further from the line, so it isn't a spare.
-    prove every process in 0..line.size, position in 0..counted[process] {
-      if is_restorable(logs, process, position) {
-        checkpoints_between(logs, process, position, line[process])
-          > checkpoints_between(logs, process, counted[process], line[process])
-      }
-    }
-  }
-}
-
-proof fn spares_are_restorable(logs: Logs, line: [Size], spares: [Size], kept: Logs) {
-  require is_trimmed(logs, kept) and keeps_spares(logs, line, spares, kept.start)
-  claim has_kept_spares(logs, line, spares, kept)
-
-  prove every process in 0..line.size, position in 0..=line[process] {
-    range_list(position, line[process]).count(at => is_restorable(logs, process, at))
-      == checkpoints_between(logs, process, position, line[process])
-  }
-}
-
-// The events inside the cut can keep the order that they had.
-proof fn undoing_keeps_the_rest(logs: Logs, cut: [Size], head: Logs) {
-  require could_have_happened(logs) and is_recovery(logs, cut)
-  require head.start == logs.start and head.carried == logs.carried
-  require every process, log in logs.entries {
-    head.entries[process] == log[..cut[process] - logs.start[process]]
-  }
-
-  claim could_have_happened(head) and is_recovery(head, cut)
-  claim every id: Text, send: Event { crosses(head, cut, id, send) == crosses(logs, cut, id, send) }
-
-  prove every event: Event {
-    has_event(head, event) == (has_event(logs, event) and includes(cut, event))
-      and if has_event(head, event) { head.entry(event) == logs.entry(event) }
-  }
-
-  prove every timeline: Timeline {
-    if is_timeline_of(logs, timeline) {
-      any rest: Timeline { is_timeline_of(head, rest) }
-    }
-  } by {
-    spec events = timeline.events.filter(event => includes(cut, event))
-    prove is_timeline_of(head, Timeline { events })
   }
 }
