@@ -5,7 +5,7 @@ part of proved
 // A function that takes a condition is proved for the conditions that the package passes to it.
 // Any condition can be written as the set of positions where it holds, so this covers them all.
 // A caller's own condition might panic or never end, so the claims that rule those out are here.
-pub fn earliest_in(history: History, positions: Set<(Size, Size)>) -> Cut? {
+pub fn earliest_cut_is_safe(history: History, positions: Set<(Size, Size)>) -> Cut? {
   claim never panics
   claim terminates
   claim before is_listed(_, process, position) { has_position(history.kept(), process, position) }
@@ -14,7 +14,7 @@ pub fn earliest_in(history: History, positions: Set<(Size, Size)>) -> Cut? {
   history.earliest_cut((process, position) => is_listed(positions, process, position))
 }
 
-pub fn latest_in(history: History, positions: Set<(Size, Size)>) -> Cut? {
+pub fn latest_cut_is_safe(history: History, positions: Set<(Size, Size)>) -> Cut? {
   claim never panics
   claim terminates
   claim before is_listed(_, process, position) { has_position(history.kept(), process, position) }

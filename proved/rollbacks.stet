@@ -2,8 +2,10 @@
 
 part of proved
 
-// Every process goes back to a consistent set of checkpoints, and the spares before it are kept.
-pub fn roll_back_to(crashed: History, cut: Cut) -> History fails BadStart | Problem {
+// This is how README.md's `recover` undoes entries. Every process goes back to a consistent set of
+// checkpoints, and the start stays where it is, so the spares are kept.
+pub fn undoing_entries_keeps_the_start(crashed: History, cut: Cut) -> History
+    fails BadStart | Problem {
   proved require is_recovery(crashed.kept(), cut)
   claim succeeds and result.start == crashed.start and result.rollback_line() == cut
   claim succeeds and every id: Text, send: Event {
@@ -18,8 +20,10 @@ pub fn roll_back_to(crashed: History, cut: Cut) -> History fails BadStart | Prob
   History.resume(crashed.start, crashed.carried, logs)
 }
 
-// A program that keeps no spares may roll back by a trim, and then drop the entries that are left.
-pub fn roll_back(take crashed: History) -> History fails BadStart | Problem {
+// Don't recover this way. It's accepted, but the trim forgets every spare, and so leaves nothing to
+// fall back on if a checkpoint on the line is damaged.
+pub fn dropping_all_after_a_trim_is_accepted(take crashed: History) -> History
+    fails BadStart | Problem {
   claim succeeds and result.start == (old crashed).rollback_line()
   claim succeeds and every id: Text, send: Event {
     result.carried.has(Carried { id, send })

@@ -1,44 +1,27 @@
 // A running history gives the same answers as if nothing had been trimmed.
+//
+// It's compared with a history that has the whole logs. The two are in step while the running one
+// is a trimmed form of the whole one. The first rules say that they begin in step, and stay so
+// through each trim, addition and resumption. The rest say that they then have the same answers.
 
 part of proved
 
-// A running history is compared with one that has the whole logs. It begins as a trimmed form of
-// that one, and stays so through each trim, addition and resumption. So it has the same answers.
-pub proof fn a_history_begins_whole(history: History) {
+pub proof fn a_history_begins_in_step(history: History) {
   claim is_trimmed(history.kept(), history.kept())
 }
 
-pub fn trim_one(whole: History, edit running: History, spares: Size) {
-  proved require is_trimmed(whole.kept(), running.kept())
-  claim is_trimmed(whole.kept(), running.kept())
-
-  spec before = running.kept()
-  running.trim(spares)
-  proof trimming_twice(whole.kept(), before, running.kept())
-}
-
-pub fn trim_one_within(whole: History, edit running: History, limit: Cut, spares: Size)
-    fails BadCut {
-  proved require is_trimmed(whole.kept(), running.kept())
-  claim is_trimmed(whole.kept(), running.kept())
-
-  spec before = running.kept()
-  running.trim_within(limit, spares)
-  proof trimming_twice(whole.kept(), before, running.kept())
-}
-
-pub fn trim_one_per_log(whole: History, edit running: History, spares: [Size], limit: [Size]?)
+pub fn trims_stay_in_step(whole: History, edit running: History, trim: Trim)
     fails BadSpares | BadCut {
   proved require is_trimmed(whole.kept(), running.kept())
   claim is_trimmed(whole.kept(), running.kept())
 
   spec before = running.kept()
-  running.trim_per_log(spares, limit)
+  trim.run(edit running)
   proof trimming_twice(whole.kept(), before, running.kept())
 }
 
 // Returns whether each of them accepted the addition.
-pub fn add_to_both(
+pub fn additions_stay_in_step(
   edit whole: History,
   edit running: History,
   more: List<List<Entry>>,
@@ -62,15 +45,21 @@ fn accepts(edit history: History, more: List<List<Entry>>) -> Bool {
   true
 }
 
-// So `add_from` is the same call of `add` for both, and `add_to_both` covers it.
-pub proof fn both_skip_the_same(whole: Logs, running: Logs, from: [Size], lists: [List<Entry>]) {
+// So `add_from` is the same call of `add` for both, and `additions_stay_in_step` covers it.
+pub proof fn add_from_skips_the_same(
+  whole: Logs,
+  running: Logs,
+  from: [Size],
+  lists: [List<Entry>],
+) {
   require is_trimmed(whole, running)
   claim leaves_no_gap(running, from, lists.size) == leaves_no_gap(whole, from, lists.size)
   claim unseen(running, from, lists) == unseen(whole, from, lists)
 }
 
 // What's saved resumes as the same history, whatever order the carried messages come back in.
-pub fn resume_saved(running: History, shuffled: List<Carried>) -> History fails BadStart | Problem {
+pub fn resuming_gives_the_same_history(running: History, shuffled: List<Carried>) -> History
+    fails BadStart | Problem {
   proved require is_permutation(shuffled, running.carried)
   claim succeeds and result.kept() == running.kept()
 

@@ -2,50 +2,71 @@
 
 part of proved
 
-pub fn trim_with_spares(edit history: History, spares: Size) {
-  spec logs = (old history).kept()
-  spec line = (old history).rollback_line()
+// A call of any of the three trims, so that each rule is stated once for them all.
+pub type Trim = plain(Size) | limited(Cut, Size) | per_log(List<Size>, Cut?)
 
-  // It starts at the checkpoints that are counted back from the line, whenever they're consistent.
-  claim every counted: Cut {
-    if is_consistent_cut(logs, counted)
-        and are_counted_back(logs, line, for_each_log(logs, spares), counted) {
-      history.start == counted
-    }
+fn Trim.run(self, edit history: History) fails BadSpares | BadCut {
+  match self {
+    :plain(spares) => history.trim(spares)
+    :limited(limit, spares) => history.trim_within(limit, spares)
+    :per_log(spares, limit) => history.trim_per_log(spares, limit)
   }
-
-  claim has_kept_spares(logs, line, for_each_log(logs, spares), history.kept())
-
-  history.trim(spares)
-  proof latest_start_is_counted(logs, for_each_log(logs, spares), history.start)
-  proof spares_are_restorable(logs, line, for_each_log(logs, spares), history.kept())
 }
 
-// A trim forgets no spare, and no entry from its limit on.
-pub fn trim_with_limit(edit history: History, limit: Cut, spares: Size) fails BadCut {
+pub fn no_trim_forgets_a_spare(edit history: History, trim: Trim) fails BadSpares | BadCut {
   spec logs = (old history).kept()
   spec line = (old history).rollback_line()
 
   claim if succeeds {
-    has_kept_spares(logs, line, for_each_log(logs, spares), history.kept())
+    has_kept_spares(logs, line, trim.spares(logs), history.kept())
   }
 
-  claim if succeeds { has_kept_from(logs, limit, history.kept()) }
-
-  history.trim_within(limit, spares)
-  proof spares_are_restorable(logs, line, for_each_log(logs, spares), history.kept())
+  trim.run(edit history)
+  proof spares_are_restorable(logs, line, trim.spares(logs), history.kept())
 }
 
-pub fn trim_with_own_spares(edit history: History, spares: [Size], limit: [Size]?)
+pub fn no_trim_forgets_past_its_limit(edit history: History, trim: Trim) fails BadSpares | BadCut {
+  claim if succeeds and trim.limit() is some(limit) {
+    has_kept_from((old history).kept(), limit, history.kept())
+  }
+
+  trim.run(edit history)
+}
+
+// With no limit, the start is the checkpoints that are counted back from the line, whenever they're
+// consistent.
+pub fn consistent_spares_become_the_start(edit history: History, trim: Trim)
     fails BadSpares | BadCut {
   spec logs = (old history).kept()
   spec line = (old history).rollback_line()
 
-  claim if succeeds { has_kept_spares(logs, line, spares, history.kept()) }
-  claim if succeeds and limit is some(cut) { has_kept_from(logs, cut, history.kept()) }
+  claim if trim is :plain(_) { succeeds }
+  claim if succeeds and trim.limit() is none {
+    every counted: Cut {
+      if is_consistent_cut(logs, counted)
+          and are_counted_back(logs, line, trim.spares(logs), counted) {
+        history.start == counted
+      }
+    }
+  }
 
-  history.trim_per_log(spares, limit)
-  proof spares_are_restorable(logs, line, spares, history.kept())
+  trim.run(edit history)
+  proof latest_start_is_counted(logs, trim.spares(logs), history.start)
+}
+
+pub spec fn Trim.spares(self, logs: Logs) -> [Size] {
+  match self {
+    :plain(spares) | :limited(_, spares) => for_each_log(logs, spares)
+    :per_log(spares, _) => spares
+  }
+}
+
+pub spec fn Trim.limit(self) -> Cut? {
+  match self {
+    :plain(_) => none
+    :limited(limit, _) => limit
+    :per_log(_, limit) => limit
+  }
 }
 
 // The checkpoint on the line can still be restored, and so can each log's spares before it.
