@@ -2,7 +2,7 @@
 import random
 import system { FakeDisk }
 import ../tests/model
-import ../tests/samples { parse }
+import ../tests/samples { parse, three_rounds }
 
 with Fs, Disk, FileInfo, FileControl = FakeDisk.new()
 
@@ -58,7 +58,7 @@ test "logs that were saved and not deleted aren't added again" {
 }
 
 fn keep_one_spare() {
-  log_entries(parse("!a # !b # !c # | ?a # ?b # ?c #"))
+  log_entries(parse(three_rounds))
   cycle(1)
 }
 
@@ -165,8 +165,7 @@ fn survives<E>(changes: Int, edit rng: random.Rng, run: fn() fails E | io.Error)
 
 // Returns false if it crashed.
 fn World.run_cycle(edit self, spares: Size, edit rng: random.Rng, changes: Int) -> Bool {
-  line = model.latest_recovery(@logs, (_, _) => true) else panic("there's always a line")
-  counted = model.counted_back(@logs, @start, line, [spares, spares])
+  counted = model.counted_back(@logs, @start, model.rollback_line(@logs), [spares, spares])
   is_done = survives(changes, edit rng, () => cycle(spares))
   if is_done or saved_start() != @start {
     @start = model.latest_recovery(@logs, (process, position) => position <= counted[process])

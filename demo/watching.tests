@@ -1,7 +1,7 @@
 import cuts { Entry }
 import random
 import ../tests/model
-import ../tests/samples { added_since, parse, random_run }
+import ../tests/samples { added_since, parse, random_run, three_rounds }
 
 test "a moment is found though a trim came between its positions" {
   var history = History.new(parse(". # | #"))
@@ -12,7 +12,7 @@ test "a moment is found though a trim came between its positions" {
 }
 
 test "a watcher keeps its spares, and each log from where the condition was first met" {
-  logs = parse("!a # !b # !c # | ?a # ?b # ?c #")
+  logs = parse(three_rounds)
   var never_met = History.new(logs), met_by_one = History.new(logs)
   expect watch(edit never_met, 1, (_, _) => false) is none
   expect never_met.start == [4, 4]

@@ -1,10 +1,8 @@
 // Trims that mustn't pass a limit.
 import cuts { Carried, Cut, History }
-import random
+import ./drawn_trims { Request, check_drawn_trims }
 import ./model
-import ./samples { added_since, at, parse, random_run }
-
-const three_rounds = "!a # !b # !c # | ?a # ?b # ?c #"
+import ./samples { at, parse, three_rounds }
 
 test "a trim stops at the latest checkpoints inside its limit" {
   var history = History.new(parse(". # | #"))
@@ -40,37 +38,22 @@ test "a limit that doesn't fit the logs is refused, and changes nothing" {
 }
 
 test "each trim starts at the latest consistent checkpoints inside its limit that keep the spares" {
-  var rng = random.new(1), held_back = 0
-  for seed in 0..150 {
-    var earlier = random_run(seed, 2 + seed % 2, 0), history = History.new(earlier)
-    for steps in [10, 16, 22] {
-      logs = random_run(seed, 2 + seed % 2, steps)
-      history.add(added_since(earlier, logs))
-      limit: Cut = List.filled_by(logs.size, process => {
-        logs[process].size - rng.below(history.logs[process].size + 1)
-      })
+  checked = check_drawn_trims((edit history, edit rng) => {
+    ends = history.ends()
+    limit: Cut = List.filled_by(ends.size, process => {
+      ends[process] - rng.below(history.logs[process].size + 1)
+    })
 
-      is_per_log = rng.chance(0.5)
-      same = rng.below(2)
-      spares: List<Size> = logs.map(_ => if is_per_log { rng.below(3) } else { same })
-      line = model.latest_recovery(logs, (_, _) => true) else panic("there's always a line")
-      counted = model.counted_back(logs, history.start, line, spares)
-      if not model.is_no_later(counted, limit) { held_back += 1 }
+    is_per_log = rng.chance(0.5)
+    same = rng.below(2)
+    spares: List<Size> = ends.map(_ => if is_per_log { rng.below(3) } else { same })
+    if is_per_log { history.trim_per_log(spares, limit) } else { history.trim_within(limit, same) }
+    Request { spares, limit }
+  })
 
-      if is_per_log {
-        history.trim_per_log(spares, limit)
-      } else {
-        history.trim_within(limit, same)
-      }
-
-      expect history.start == model.latest_recovery(logs, (process, position) => {
-        position <= counted[process] and position <= limit[process]
-      })
-
-      expect history.in_flight(line) == model.in_flight(logs, line)
-      earlier = logs
-    }
-  }
+  held_back = checked.count(trim => {
+    trim.request.limit is some(limit) and not model.is_no_later(trim.counted, limit)
+  })
 
   expect held_back > 100
 }

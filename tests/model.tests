@@ -164,6 +164,10 @@ pub fn latest_recovery(logs: [List<Entry>], is_allowed: fn(Size, Size) -> Bool) 
   }).max_by(cut => cut.sum())
 }
 
+pub fn rollback_line(logs: [List<Entry>]) -> Cut {
+  latest_recovery(logs, (_, _) => true) else panic("there's always a line")
+}
+
 // The checkpoints that aren't in any consistent set, even if every process takes one more now.
 pub fn useless_checkpoints(logs: [List<Entry>]) -> List<Event> {
   later = logs.map(log => log + [Entry.checkpoint])

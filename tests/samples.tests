@@ -2,6 +2,9 @@
 import cuts { Entry, Event }
 import random
 
+// Both processes take a checkpoint after each message.
+pub const three_rounds = "!a # !b # !c # | ?a # ?b # ?c #"
+
 // Reads logs such as "!a # | . ?a", where a bar separates the processes. "!a" sends the message a,
 // "?a" receives it, "#" is a checkpoint and "." is a local event.
 pub fn parse(text: Str) -> List<List<Entry>> {

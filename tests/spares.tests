@@ -1,9 +1,7 @@
 import cuts { Carried, Cut, History }
-import random
+import ./drawn_trims { Request, check_drawn_trims }
 import ./model
-import ./samples { added_since, at, parse, random_run }
-
-const three_rounds = "!a # !b # !c # | ?a # ?b # ?c #"
+import ./samples { at, parse, random_run, three_rounds }
 
 fn trimmed(text: Str, spares: Size) -> History {
   var history = History.new(parse(text))
@@ -102,31 +100,14 @@ test "a useless checkpoint counts as a spare" {
 }
 
 test "each trim starts at the counted checkpoints, or else at the latest consistent ones before them" {
-  var rng = random.new(1), moved = 0, clashes = 0
-  for seed in 0..150 {
-    var earlier = random_run(seed, 2 + seed % 2, 0), history = History.new(earlier)
-    for steps in [10, 16, 22] {
-      logs = random_run(seed, 2 + seed % 2, steps)
-      history.add(added_since(earlier, logs))
-      spares = rng.below(4)
-      line = model.latest_recovery(logs, (_, _) => true) else panic("there's always a line")
-      counted = model.counted_back(logs, history.start, line, logs.map(_ => spares))
-      if spares > 0 and counted != history.start { moved += 1 }
+  checked = check_drawn_trims((edit history, edit rng) => {
+    spares = rng.below(4)
+    history.trim(spares)
+    Request { spares: history.logs.map(_ => spares) }
+  })
 
-      history.trim(spares)
-      if model.is_consistent(logs, counted) {
-        expect history.start == counted
-      } else {
-        clashes += 1
-        expect model.latest_recovery(logs, (process, position) => position <= counted[process])
-          == history.start
-      }
-
-      earlier = logs
-    }
-  }
-
-  expect moved > 100 and clashes > 10
+  expect checked.count(trim => trim.request.spares[0] > 0 and trim.counted != trim.old_start) > 100
+  expect checked.count(trim => not trim.is_counted_consistent) > 10
 }
 
 test "with a spare, a damaged checkpoint on the line costs no more than if nothing were trimmed" {

@@ -1,23 +1,20 @@
 // Trims with a number of spares for each log.
 import cuts { BadCut, BadSpares, History }
-import random
-import ./model
-import ./samples { added_since, parse, random_run }
+import ./drawn_trims { Request, check_drawn_trims }
+import ./samples { parse, three_rounds }
 
-const three_rounds = "!a # !b # !c # | ?a # ?b # ?c #"
-
-fn trimmed(spares: [Size], limit: [Size]? = none) -> History {
-  var history = History.new(parse(three_rounds))
+fn trimmed_per_log(text: Str, spares: [Size], limit: [Size]? = none) -> History {
+  var history = History.new(parse(text))
   history.trim_per_log(spares, limit)
   history
 }
 
 test "each log keeps its own number of spares, with or without a limit" {
-  expect trimmed([0, 2]).start == [6, 2]
-  expect trimmed([0, 2]).carried.map(message => message.id) == ["b", "c"]
-  expect trimmed([0, 2], [5, 6]).start == [4, 2]
-  expect trimmed([2, 0]).start == [2, 2]
-  expect trimmed([0, Size.largest()]).start == [6, 0]
+  expect trimmed_per_log(three_rounds, [0, 2]).start == [6, 2]
+  expect trimmed_per_log(three_rounds, [0, 2]).carried.map(message => message.id) == ["b", "c"]
+  expect trimmed_per_log(three_rounds, [0, 2], [5, 6]).start == [4, 2]
+  expect trimmed_per_log(three_rounds, [2, 0]).start == [2, 2]
+  expect trimmed_per_log(three_rounds, [0, Size.largest()]).start == [6, 0]
 }
 
 test "spares of the wrong size are refused before the limit, and a refusal changes nothing" {
@@ -42,24 +39,15 @@ test "a finished process that has no spares holds nobody back" {
 }
 
 test "each trim frees all that it can, given each log's own spares" {
-  var rng = random.new(1), uneven = 0
-  for seed in 0..150 {
-    var earlier = random_run(seed, 2 + seed % 2, 0), history = History.new(earlier)
-    for steps in [10, 16, 22] {
-      logs = random_run(seed, 2 + seed % 2, steps)
-      history.add(added_since(earlier, logs))
-      spares: List<Size> = logs.map(_ => rng.below(3))
-      line = model.latest_recovery(logs, (_, _) => true) else panic("there's always a line")
-      counted = model.counted_back(logs, history.start, line, spares)
-      if spares.min() != spares.max() and counted != history.start { uneven += 1 }
+  checked = check_drawn_trims((edit history, edit rng) => {
+    spares: List<Size> = history.logs.map(_ => rng.below(3))
+    history.trim_per_log(spares)
+    Request { spares }
+  })
 
-      history.trim_per_log(spares)
-      expect history.start
-        == model.latest_recovery(logs, (process, position) => position <= counted[process])
-      expect history.in_flight(line) == model.in_flight(logs, line)
-      earlier = logs
-    }
-  }
+  uneven = checked.count(trim => {
+    trim.request.spares.min() != trim.request.spares.max() and trim.counted != trim.old_start
+  })
 
   expect uneven > 100
 }
