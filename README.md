@@ -59,7 +59,7 @@ A **cut** has a position for each log, which is the number of its entries that a
 The last two, and a trim with a limit, fail with a `BadCut` unless the cut has a position in every log, from its start to its end. A refusal changes nothing. An addition or `resume` also fails with `:too_long` if a log would end past 2^56, the largest `Size`.
 
 Leave the entries where they are:
-- **Don't trim logs by hand.** A message whose receive was trimmed away looks lost, so `in_flight` lists it, and you'd deliver it twice. Use `trim` and `resume`.
+- **Don't shorten logs by hand.** A message whose receive was deleted looks lost, so `in_flight` lists it, and you'd deliver it twice. Use `trim` and `resume`.
 - **To delete a checkpoint, turn its entry into `:local`.** Taking it out would move every later entry.
 - **If a crash lost the end of a log,** a receive may be refused as `:never_sent`. Add each such send to the end of the crashed process's log (past its place in `ends()`, or `add_from` would skip it), and the rollback line will undo its receive.
 

@@ -1,8 +1,8 @@
-// Logs that have lost their start or their end.
+// Logs that have lost their start or their end, to a crash or to an edit by hand. None is trimmed.
 import cuts { Entry, History }
 import ./samples { at, parse, random_run }
 
-test "a message whose receive was trimmed away can't be told from a lost one" {
+test "a message whose receive was deleted by hand can't be told from a lost one" {
   expect History.new(parse("!a # | # ?a #")).in_flight([2, 3]) == []
   expect History.new(parse("!a # | #")).in_flight([2, 1]).map(message => message.id) == ["a"]
 }

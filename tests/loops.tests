@@ -51,12 +51,7 @@ test "shuffled logs are refused exactly when they have a loop, and the loop is r
     var logs = random_run(seed, 1 + seed % 6, seed % 31)
     for edit log in logs { rng.shuffle(edit log) }
     _ = History.new(logs) catch :causal_loop(shown) {
-      expect not shown.is_empty() and not model.can_be_ordered(logs)
-      for place, message in shown {
-        expect model.messages(logs).has(message)
-        expect model.leads_to(message, shown[(place + 1) % shown.size])
-      }
-
+      expect model.has_problem(logs, :causal_loop(shown)) and not model.can_be_ordered(logs)
       refused += 1
       continue
     }

@@ -23,7 +23,7 @@ pub fn messages(logs: [List<Entry>]) -> List<Message> {
   found
 }
 
-pub fn leads_to(earlier: Message, later: Message) -> Bool {
+fn leads_to(earlier: Message, later: Message) -> Bool {
   receive = earlier.receive else return false
   receive.process == later.send.process and receive.index < later.send.index
 }
