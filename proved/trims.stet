@@ -56,7 +56,7 @@ pub fn consistent_spares_become_the_start(edit history: History, trim: Trim)
 
 pub spec fn Trim.spares(self, logs: Logs) -> [Size] {
   match self {
-    :plain(spares) | :limited(_, spares) => for_each_log(logs, spares)
+    :plain(spares) | :limited(_, spares) => uniform_spares(logs, spares)
     :per_log(spares, _) => spares
   }
 }

@@ -11,13 +11,20 @@ pub fn History.trim(edit self, spares: Size = 0) {
   spec logs = (old self).kept()
 
   claim if spares == 0 { @start == (old self).rollback_line() }
-  claim is_latest_start(logs, (old self).rollback_line(), for_each_log(logs, spares), none, @start)
+  claim is_latest_start(
+    logs,
+    (old self).rollback_line(),
+    uniform_spares(logs, spares),
+    none,
+    @start,
+  )
   claim is_trimmed(logs, @kept())
   claim never panics
   claim terminates
 
+  // This is only for speed. The line is its own answer, so there's no need for a second search.
   if spares == 0 { return @move_start(@rollback_line()) }
-  @move_start(@start_with(List.filled(@logs.size, spares), none))
+  @trim_per_log(List.filled(@logs.size, spares)) catch _ { never }
 }
 
 // Trims to the latest consistent set of checkpoints that's inside the limit and keeps the spares.
@@ -28,23 +35,23 @@ pub fn History.trim_within(edit self, limit: [Size], spares: Size = 0) fails Bad
   claim fails == not fits(logs, limit)
   claim if fails fault { has_fault(logs, limit, fault) and identical(self, old self) }
   claim if succeeds {
-    is_latest_start(logs, (old self).rollback_line(), for_each_log(logs, spares), limit, @start)
+    is_latest_start(logs, (old self).rollback_line(), uniform_spares(logs, spares), limit, @start)
   }
 
   claim if succeeds { is_within(@start, limit) and is_trimmed(logs, @kept()) }
   claim never panics
   claim terminates
 
-  @check_fit(limit)
-  @move_start(@start_with(List.filled(@logs.size, spares), limit))
+  @trim_per_log(List.filled(@logs.size, spares), limit) catch BadSpares(_) { never }
 }
 
 // Trims with a number of spares for each log, so that a process that has finished can have none.
+// The other two trims are special cases of this one.
 pub fn History.trim_per_log(edit self, spares: [Size], limit: [Size]? = none)
     fails BadSpares | BadCut {
   spec logs = (old self).kept()
 
-  claim succeeds == (spares.size == logs.count() and may_limit(logs, limit))
+  claim succeeds == (spares.size == logs.count() and if limit is some(cut) { fits(logs, cut) })
   claim if fails BadSpares(fault) { has_bad_spares(logs, spares, fault) }
   claim if fails BadCut(fault) {
     spares.size == logs.count() and limit is some(cut) and has_fault(logs, cut, fault)
@@ -55,15 +62,17 @@ pub fn History.trim_per_log(edit self, spares: [Size], limit: [Size]? = none)
     is_latest_start(logs, (old self).rollback_line(), spares, limit, @start)
   }
 
-  claim if succeeds { is_inside(@start, limit) and is_trimmed(logs, @kept()) }
+  claim if succeeds and limit is some(cut) { is_within(@start, cut) }
+  claim if succeeds { is_trimmed(logs, @kept()) }
   claim never panics
   claim terminates
 
   if spares.size != @logs.size { fail BadSpares.wrong_size(spares.size, @logs.size) }
   if limit is some(cut) { @check_fit(cut) }
-  @move_start(@start_with(spares, limit))
+  @move_start(@latest_start(spares, limit))
 }
 
+// Forgets what's inside the cut, apart from the messages that are in flight across it.
 fn History.move_start(edit self, take cut: Cut) {
   proved require is_recovery(@kept(), cut)
   claim @start == old cut and is_trimmed((old self).kept(), @kept())
@@ -86,6 +95,9 @@ fn History.move_start(edit self, take cut: Cut) {
 
   @messages.retain((_, ends) => {
     receive = ends.receive else return true
+
+    // This can't call `is_in`. The prover takes the closure to be given any event at all, so it
+    // can't show that the cut has a position for that process.
     not (cut.get(receive.process) is some(position) and receive.index < position)
   })
 
@@ -108,12 +120,13 @@ fn History.move_start(edit self, take cut: Cut) {
   }
 }
 
-fn History.start_with(self, spares: [Size], limit: [Size]?) -> Cut {
+// Returns the latest consistent set of checkpoints that keeps the spares and is inside any limit.
+fn History.latest_start(self, spares: [Size], limit: [Size]?) -> Cut {
   spec line = @rollback_line()
 
-  proved require spares.size == @logs.size and may_limit(@kept(), limit)
+  proved require spares.size == @logs.size and if limit is some(cut) { fits(@kept(), cut) }
   claim is_latest_start(@kept(), line, spares, limit, result)
-  claim is_recovery(@kept(), result) and is_inside(result, limit)
+  claim is_recovery(@kept(), result) and if limit is some(cut) { is_within(result, cut) }
 
   var bound = @rollback_line()
   for process in 0..@logs.size {
@@ -230,18 +243,13 @@ pub spec fn may_start_at(
   limit: [Size]?,
   cut: [Size],
 ) -> Bool {
-  is_recovery(logs, cut) and is_inside(cut, limit) and keeps_spares(logs, line, spares, cut)
+  is_recovery(logs, cut)
+    and (if limit is some(outer) { is_within(cut, outer) })
+    and keeps_spares(logs, line, spares, cut)
 }
 
-pub spec fn for_each_log(logs: Logs, spares: Size) -> [Size] { logs.start.map(_ => spares) }
-
-pub spec fn may_limit(logs: Logs, limit: [Size]?) -> Bool {
-  if limit is some(cut) { fits(logs, cut) } else { true }
-}
-
-pub spec fn is_inside(cut: [Size], limit: [Size]?) -> Bool {
-  if limit is some(outer) { is_within(cut, outer) } else { true }
-}
+// The same number of spares in every log.
+pub spec fn uniform_spares(logs: Logs, spares: Size) -> [Size] { logs.start.map(_ => spares) }
 
 // What's kept starts at a consistent set of checkpoints, and carries what's in flight across that.
 pub spec fn is_trimmed(logs: Logs, kept: Logs) -> Bool {
