@@ -14,7 +14,7 @@ part src/adding_proof, src/causes_proof, src/trimming_proof, src/useless_proof
 import bytes { Bytes }
 import json { Json }
 
-// One line of a process's log. A send and a receive with the same id are the two ends of a message.
+// One line of a process's log. A send and a receive with the same id make a message.
 pub type Entry = local | checkpoint | send(Text) | receive(Text)
 
 // Names an entry of a process's log. The index counts from the log's true beginning.
@@ -42,7 +42,7 @@ pub type History {
   // The entries from the start on, so an event is at logs[process][index - start[process]].
   pub readonly logs: List<List<Entry>>,
   links: List<List<Link>>,
-  messages: Map<Text, Ends>,
+  messages: Map<Text, Route>,
 }
   claim @start.size == @logs.size
   claim is_start(@start, @carried, @logs.size) and are_carried_in_order(@carried)
@@ -99,7 +99,9 @@ fn History.entry(self, event: Event) -> read Entry {
   @logs[event.process][event.index - @start[event.process]]
 }
 
-fn Event.is_in(self, cut: [Size]) -> Bool {
+// This is the code's form of `includes`. The two are kept apart, so that one slip can't change
+// both.
+fn Event.is_included_in(self, cut: [Size]) -> Bool {
   proved require @process < cut.size
 
   @index < cut[@process]
@@ -160,7 +162,7 @@ pub spec fn receives(logs: Logs, event: Event, id: Text) -> Bool {
   has_event(logs, event) and logs.entry(event) == :receive(id)
 }
 
-// Whether two events are the ends of one message.
+// Whether two events are the send and the receive of one message.
 pub spec fn is_message(logs: Logs, send: Event, receive: Event) -> Bool {
   opaque
   has_event(logs, receive) and logs.entry(receive) is :receive(id) and sends(logs, send, id)
@@ -243,6 +245,7 @@ pub spec fn fits(logs: Logs, cut: [Size]) -> Bool {
     and every process, position in cut { has_position(logs, process, position) }
 }
 
+// The event is inside the cut.
 pub spec fn includes(cut: [Size], event: Event) -> Bool {
   event.process < cut.size and event.index < cut[event.process]
 }
@@ -299,7 +302,7 @@ pub spec fn is_useless(logs: Logs, event: Event) -> Bool {
 }
 
 // The first cut is no later than the second in any log.
-pub spec fn is_within(inner: [Size], outer: [Size]) -> Bool {
+pub spec fn is_no_later(inner: [Size], outer: [Size]) -> Bool {
   inner.size == outer.size and every process in 0..inner.size { inner[process] <= outer[process] }
 }
 
@@ -307,6 +310,11 @@ pub spec fn is_in_flight(logs: Logs, cut: [Size], message: Message) -> Bool {
   has_message(logs, message)
     and includes(cut, message.send)
     and not (message.receive is some(receive) and includes(cut, receive))
+}
+
+// Whether a pass over the logs, one after another, meets the event before logs[process][index].
+pub spec fn is_before(event: Event, process: Int, index: Int) -> Bool {
+  event.process < process or (event.process == process and event.index < index)
 }
 
 // In the order of their sends, log by log, so none comes twice.

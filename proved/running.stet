@@ -68,7 +68,7 @@ pub fn resuming_gives_the_same_history(running: History, shuffled: List<Carried>
   proof permutation_sorted(
     resumed.carried,
     running.carried,
-    (a, b) => is_sent_before(a.send, b.send),
+    (a, b) => is_before(a.send, b.send.process, b.send.index),
   )
   resumed
 }
@@ -80,7 +80,7 @@ pub proof fn trimming_keeps_the_rollback_line(whole: History, running: History) 
   same_cuts(whole.kept(), running.kept())
 
   // The start is a recovery, so the whole logs' line isn't before it, and is one of what's kept.
-  prove is_within(running.start, whole.rollback_line())
+  prove is_no_later(running.start, whole.rollback_line())
   prove is_recovery(running.kept(), whole.rollback_line())
 }
 
@@ -96,7 +96,7 @@ pub proof fn trimming_keeps_useless_checkpoints(whole: History, running: History
 
 pub proof fn trimming_keeps_later_cuts(whole: History, running: History, cut: Cut) {
   require is_trimmed(whole.kept(), running.kept())
-  require fits(whole.kept(), cut) and is_within(running.start, cut)
+  require fits(whole.kept(), cut) and is_no_later(running.start, cut)
   claim running.is_consistent(cut) == whole.is_consistent(cut)
   claim every message: Message {
     running.in_flight(cut).has(message) == whole.in_flight(cut).has(message)

@@ -2,27 +2,23 @@
 
 part of proved
 
-spec fn is_sent_before(a: Event, b: Event) -> Bool {
-  a.process < b.process or (a.process == b.process and a.index < b.index)
-}
-
 proof fn same_cuts(logs: Logs, kept: Logs) {
   require is_trimmed(logs, kept) and are_matched(logs)
   claim every cut: Cut {
-    fits(kept, cut) == (fits(logs, cut) and is_within(kept.start, cut))
+    fits(kept, cut) == (fits(logs, cut) and is_no_later(kept.start, cut))
   }
 
   claim every cut: Cut {
-    is_consistent_cut(kept, cut) == (is_consistent_cut(logs, cut) and is_within(kept.start, cut))
+    is_consistent_cut(kept, cut) == (is_consistent_cut(logs, cut) and is_no_later(kept.start, cut))
   }
 
   claim every cut: Cut {
-    is_recovery(kept, cut) == (is_recovery(logs, cut) and is_within(kept.start, cut))
+    is_recovery(kept, cut) == (is_recovery(logs, cut) and is_no_later(kept.start, cut))
   }
 
   claim every cut: Cut {
     is_possible_recovery(kept, cut)
-      == (is_possible_recovery(logs, cut) and is_within(kept.start, cut))
+      == (is_possible_recovery(logs, cut) and is_no_later(kept.start, cut))
   }
 }
 
@@ -46,7 +42,7 @@ proof fn same_useless(logs: Logs, kept: Logs) {
 }
 
 proof fn same_in_flight(logs: Logs, kept: Logs, cut: [Size]) {
-  require is_trimmed(logs, kept) and are_matched(logs) and is_within(kept.start, cut)
+  require is_trimmed(logs, kept) and are_matched(logs) and is_no_later(kept.start, cut)
   claim every message: Message {
     is_in_flight(kept, cut, message) == is_in_flight(logs, cut, message)
   }
@@ -121,7 +117,7 @@ proof fn new_ids_are_matched(logs: Logs, kept: Logs, more: [List<Entry>], later:
 }
 
 spec fn is_added(logs: Logs, more: [List<Entry>], event: Event, entry: Entry) -> Bool {
-  end = if event.process < logs.count() { logs.end(event.process) } else { 0 }
+  end = end_or_zero(logs, event.process)
   event.process < more.size and more[event.process].get(event.index - end) == entry
 }
 

@@ -7,7 +7,7 @@ part of cuts
 type Addition {
   from: Cut,  // Where each log ended before.
   entries: List<List<Entry>>,
-  messages: Map<Text, Ends>,  // Those that the new entries send or receive.
+  messages: Map<Text, Route>,  // Those that the new entries send or receive.
   links: List<List<Link>>,
   grown: ProofOnly<Logs>,
 }
@@ -92,15 +92,15 @@ pub fn History.add_from(edit self, from: [Size], take lists: List<List<Entry>>)
   @add(lists)
 }
 
-fn merge(edit known: Map<Text, Ends>, found: Map<Text, Ends>) {
+fn merge(edit known: Map<Text, Route>, found: Map<Text, Route>) {
   claim every id: Text { known.get(id) == look_up(old known, found, id) }
 
-  for id, ends in found { known[id] = ends }
+  for id, route in found { known[id] = route }
 }
 
 // Accepts entries that could follow the cut `from`, given the messages that are known before it.
 fn Addition.checked(
-  known: Map<Text, Ends>,
+  known: Map<Text, Route>,
   take from: Cut,
   take entries: List<List<Entry>>,
   logs: ProofOnly<Logs>,

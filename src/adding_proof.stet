@@ -16,10 +16,7 @@ spec fn is_head(later: Logs, cut: [Size], logs: Logs) -> Bool {
 
 proof fn growth_keeps_head(logs: Logs, more: [List<Entry>], later: Logs, from: [Size]) {
   require later == grown(logs, more) and from.size == later.count()
-  require every process, position in from {
-    position == if process < logs.count() { logs.end(process) } else { 0 }
-  }
-
+  require every process, position in from { position == end_or_zero(logs, process) }
   claim is_head(later, from, logs)
 }
 

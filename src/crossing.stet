@@ -5,7 +5,7 @@ part of cuts
 // Whether everything that's received inside the cut is sent inside it too.
 pub fn History.is_consistent(self, cut: [Size]) -> Bool fails BadCut {
   claim fails == not fits(@kept(), cut)
-  claim if fails fault { has_fault(@kept(), cut, fault) }
+  claim if fails fault { has_bad_cut(@kept(), cut, fault) }
   claim if succeeds { result == is_consistent_cut(@kept(), cut) }
   claim if succeeds { result == has_all_causes(@kept(), cut) } by {
     consistent_means_all_causes(@kept(), cut)
@@ -20,7 +20,7 @@ pub fn History.is_consistent(self, cut: [Size]) -> Bool fails BadCut {
       invariant has_causes_before(@kept(), cut, process, index)
 
       :received_from(send) = @link(Event { process, index }) else continue
-      if not send.is_in(cut) { return false }
+      if not send.is_included_in(cut) { return false }
     }
   }
 
@@ -31,7 +31,7 @@ pub fn History.is_consistent(self, cut: [Size]) -> Bool fails BadCut {
 // order of their sends, log by log, and may be carried ones. The cut needn't be consistent.
 pub fn History.in_flight(self, cut: [Size]) -> List<Message> fails BadCut {
   claim fails == not fits(@kept(), cut)
-  claim if fails fault { has_fault(@kept(), cut, fault) }
+  claim if fails fault { has_bad_cut(@kept(), cut, fault) }
   claim if succeeds {
     are_in_order(result)
       and every message: Message { result.has(message) == is_in_flight(@kept(), cut, message) }
@@ -61,9 +61,9 @@ pub fn History.in_flight(self, cut: [Size]) -> List<Message> fails BadCut {
       spec index_done = carried.send.index + 1
 
       next_carried += 1
-      ends = @messages.get(carried.id) else never
-      if ends.receive is some(receive) and receive.is_in(cut) { continue }
-      messages.push(Message { id: carried.id, send: carried.send, receive: ends.receive })
+      route = @messages.get(carried.id) else never
+      if route.receive is some(receive) and receive.is_included_in(cut) { continue }
+      messages.push(Message { id: carried.id, send: carried.send, receive: route.receive })
     }
 
     for index in @start[process]..position {
@@ -71,7 +71,7 @@ pub fn History.in_flight(self, cut: [Size]) -> List<Message> fails BadCut {
 
       send = Event { process, index }
       if @entry(send) is not :send(_) { continue }
-      if @link(send) is :sent_to(receive) and receive.is_in(cut) { continue }
+      if @link(send) is :sent_to(receive) and receive.is_included_in(cut) { continue }
       messages.push(@message_of(send))
     }
   }
@@ -81,7 +81,7 @@ pub fn History.in_flight(self, cut: [Size]) -> List<Message> fails BadCut {
 
 fn History.check_fit(self, cut: [Size]) fails BadCut {
   claim fails == not fits(@kept(), cut)
-  claim if fails fault { has_fault(@kept(), cut, fault) }
+  claim if fails fault { has_bad_cut(@kept(), cut, fault) }
 
   if cut.size != @logs.size { fail :wrong_size(cut.size, @logs.size) }
   for process, position in cut {

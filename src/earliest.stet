@@ -15,7 +15,7 @@ pub fn History.earliest_cut(self, holds: pure fn(Size, Size) -> Bool) -> Cut? {
   }
 
   claim every other: Cut {
-    if is_answer(@kept(), holds, other) { result is some(cut) and is_within(cut, other) }
+    if is_answer(@kept(), holds, other) { result is some(cut) and is_no_later(cut, other) }
   }
 
   claim before ask(_, process, position) {
@@ -43,7 +43,7 @@ pub fn History.earliest_cut(self, holds: pure fn(Size, Size) -> Bool) -> Cut? {
 
     decreases (entries_after(@kept(), cut), needed.size)
 
-    if send.is_in(cut) {
+    if send.is_included_in(cut) {
       _ = needed.pop()
     } else if not @advance(edit cut, edit needed, send.process, send.index + 1, holds) {
       return none
@@ -134,5 +134,5 @@ spec fn lists_needed(logs: Logs, cut: [Size], needed: [Event]) -> Bool {
 
 // The other cut includes this one and the needed sends.
 spec fn is_past(other: [Size], cut: [Size], needed: [Event]) -> Bool {
-  is_within(cut, other) and every send in needed { includes(other, send) }
+  is_no_later(cut, other) and every send in needed { includes(other, send) }
 }

@@ -8,7 +8,7 @@ part of cuts
 pub fn History.rollback_line(self) -> Cut {
   claim is_recovery(@kept(), result) and has_all_causes(@kept(), result)
   claim every other: Cut {
-    if is_recovery(@kept(), other) { is_within(other, result) }
+    if is_recovery(@kept(), other) { is_no_later(other, result) }
   }
 
   claim never panics
@@ -42,7 +42,7 @@ pub fn History.latest_cut(self, holds: pure fn(Size, Size) -> Bool) -> Cut? {
   }
 
   claim every other: Cut {
-    if is_answer(@kept(), holds, other) { result is some(cut) and is_within(other, cut) }
+    if is_answer(@kept(), holds, other) { result is some(cut) and is_no_later(other, cut) }
   }
 
   claim before ask(_, process, position) {
@@ -70,7 +70,7 @@ pub fn History.latest_cut(self, holds: pure fn(Size, Size) -> Bool) -> Cut? {
 
     decreases (cut.sum(), orphans.size)
 
-    if not receive.is_in(cut) {
+    if not receive.is_included_in(cut) {
       _ = orphans.pop()
     } else if not @retreat(edit cut, edit orphans, receive.process, receive.index, holds) {
       return none
@@ -159,5 +159,5 @@ spec fn lists_orphans(logs: Logs, cut: [Size], orphans: [Event]) -> Bool {
 
 // The other cut is within this one, and leaves out the orphans.
 spec fn is_short_of(other: [Size], cut: [Size], orphans: [Event]) -> Bool {
-  is_within(other, cut) and every receive in orphans { not includes(other, receive) }
+  is_no_later(other, cut) and every receive in orphans { not includes(other, receive) }
 }

@@ -2,11 +2,11 @@
 
 part of cuts
 
-// Where the other end of an entry's message is. A send that nobody has received is unlinked.
+// Where an entry's message goes, or came from. A send that nobody has received is unlinked.
 type Link = unlinked | sent_to(Event) | received_from(Event)
 
-// A message without its id.
-data Ends { send: Event, receive: Event? }
+// Where a message is sent, and where it's received, if it is.
+data Route { send: Event, receive: Event? }
 
 fn History.link(self, event: Event) -> Link {
   proved require has_event(@kept(), event)
@@ -29,11 +29,11 @@ fn History.message_of(self, send: Event) -> Message {
 // Returns the messages that the entries send or receive. They follow the cut `from`, and `known`
 // has the messages before that.
 fn match_messages(
-  known: Map<Text, Ends>,
+  known: Map<Text, Route>,
   from: [Size],
   entries: [List<Entry>],
   logs: ProofOnly<Logs>,
-) -> Map<Text, Ends> fails Problem {
+) -> Map<Text, Route> fails Problem {
   proved require is_tail(logs, from, entries) and has_room(logs) and are_known(logs, from, known)
   claim if succeeds { are_found(logs, known, result) and are_matched(logs) }
   claim if fails problem { has_problem(logs, problem) }
@@ -51,10 +51,10 @@ fn match_messages(
       receive = Event { process, index: from[process] + offset }
       prove receives(logs, receive, id)
 
-      edit ends =
+      edit route =
         found.get_or_insert_by(id, () => known.get(id) else fail Problem.never_sent(id, receive))
-      if ends.receive is some(first) { fail :received_twice(id, first, receive) }
-      ends.receive = receive
+      if route.receive is some(first) { fail :received_twice(id, first, receive) }
+      route.receive = receive
     }
   }
 
@@ -62,11 +62,11 @@ fn match_messages(
 }
 
 fn find_sends(
-  known: Map<Text, Ends>,
+  known: Map<Text, Route>,
   from: [Size],
   entries: [List<Entry>],
   logs: ProofOnly<Logs>,
-) -> Map<Text, Ends> fails Problem {
+) -> Map<Text, Route> fails Problem {
   proved require is_tail(logs, from, entries) and has_room(logs) and are_known(logs, from, known)
   claim if succeeds {
     has_sends_before(logs, from, known, result, entries.size, 0) and are_new_sends(known, result)
@@ -74,7 +74,7 @@ fn find_sends(
 
   claim if fails problem { has_problem(logs, problem) }
 
-  var found = Map<Text, Ends>()
+  var found = Map<Text, Route>()
   for process, log in entries {
     invariant has_sends_before(logs, from, known, found, process, 0) and are_new_sends(known, found)
 
@@ -88,7 +88,7 @@ fn find_sends(
         fail :sent_twice(id, first.send, send)
       }
 
-      found[id] = Ends { send, receive: none }
+      found[id] = Route { send, receive: none }
     }
   }
 
@@ -100,13 +100,14 @@ fn link_messages(
   edit links: List<List<Link>>,
   from: [Size],
   entries: [List<Entry>],
-  messages: Map<Text, Ends>,
+  messages: Map<Text, Route>,
   logs: ProofOnly<Logs>,
 ) {
   proved require is_tail(logs, from, entries) and are_matched(logs) and links.size == entries.size
   proved require every process, row in links { row.size <= entries[process].size }
-  proved require every id, ends in messages {
-    are_ends(logs, id, ends) and not (ends.receive is some(receive) and includes(from, receive))
+  proved require every id, route in messages {
+    is_route_of(logs, id, route)
+      and not (route.receive is some(receive) and includes(from, receive))
   }
 
   proved require has_true_links(logs, from, links)
@@ -125,7 +126,7 @@ fn link_messages(
     }
   }
 
-  for _, ends in messages {
+  for _, route in messages {
     invariant has_shape(logs, from, links) and has_true_links(logs, from, links)
     invariant every id: Text, send: Event, receive: Event {
       if sends(logs, send, id) and receives(logs, receive, id) and not _rest.has(id) {
@@ -133,10 +134,10 @@ fn link_messages(
       }
     }
 
-    send = ends.send
-    receive = ends.receive else continue
+    send = route.send
+    receive = route.receive else continue
     links[receive.process][receive.index - from[receive.process]] = :received_from(send)
-    if not send.is_in(from) {
+    if not send.is_included_in(from) {
       links[send.process][send.index - from[send.process]] = :sent_to(receive)
     }
   }
@@ -153,7 +154,7 @@ fn lengthen(edit links: List<List<Link>>, entries: [List<Entry>]) {
   for process, log in entries { links[process].grow_to(log.size, :unlinked) }
 }
 
-// The links are exactly the messages of the logs, seen from each end that's after the cut `from`.
+// The links are exactly the messages of the logs, seen from each event after the cut `from`.
 spec fn are_linked(logs: Logs, from: [Size], links: [List<Link>]) -> Bool {
   opaque
   has_shape(logs, from, links)
@@ -191,7 +192,7 @@ spec fn has_link(from: [Size], links: [List<Link>], event: Event, link: Link) ->
 }
 
 // The Map has exactly the messages of the logs.
-spec fn are_indexed(logs: Logs, messages: Map<Text, Ends>) -> Bool {
+spec fn are_indexed(logs: Logs, messages: Map<Text, Route>) -> Bool {
   opaque
   every id: Text, event: Event {
     is_send(messages.get(id), event) == sends(logs, event, id)
@@ -199,8 +200,8 @@ spec fn are_indexed(logs: Logs, messages: Map<Text, Ends>) -> Bool {
   }
 }
 
-// The same, for the ends of messages that are inside the cut.
-spec fn are_known(logs: Logs, cut: [Size], known: Map<Text, Ends>) -> Bool {
+// The same, for the sends and receives that are inside the cut.
+spec fn are_known(logs: Logs, cut: [Size], known: Map<Text, Route>) -> Bool {
   every id: Text, event: Event {
     is_send(known.get(id), event) == (sends(logs, event, id) and includes(cut, event))
       and is_receive(known.get(id), event) == (receives(logs, event, id) and includes(cut, event))
@@ -208,30 +209,30 @@ spec fn are_known(logs: Logs, cut: [Size], known: Map<Text, Ends>) -> Bool {
 }
 
 // The two Maps together have exactly the messages of the logs, and none was received in both.
-spec fn are_found(logs: Logs, known: Map<Text, Ends>, found: Map<Text, Ends>) -> Bool {
+spec fn are_found(logs: Logs, known: Map<Text, Route>, found: Map<Text, Route>) -> Bool {
   (every id: Text, event: Event {
     is_send(look_up(known, found, id), event) == sends(logs, event, id)
       and is_receive(look_up(known, found, id), event) == receives(logs, event, id)
   }) and were_unreceived(known, found)
 }
 
-spec fn were_unreceived(known: Map<Text, Ends>, found: Map<Text, Ends>) -> Bool {
+spec fn were_unreceived(known: Map<Text, Route>, found: Map<Text, Route>) -> Bool {
   every id: Text {
-    if found.has(id) and known.get(id) is some(ends) { ends.receive is none }
+    if found.has(id) and known.get(id) is some(route) { route.receive is none }
   }
 }
 
-spec fn are_new_sends(known: Map<Text, Ends>, found: Map<Text, Ends>) -> Bool {
+spec fn are_new_sends(known: Map<Text, Route>, found: Map<Text, Route>) -> Bool {
   every id: Text {
-    if found.get(id) is some(ends) { ends.receive is none and not known.has(id) }
+    if found.get(id) is some(route) { route.receive is none and not known.has(id) }
   }
 }
 
 spec fn has_sends_before(
   logs: Logs,
   from: [Size],
-  known: Map<Text, Ends>,
-  found: Map<Text, Ends>,
+  known: Map<Text, Route>,
+  found: Map<Text, Route>,
   process: Int,
   index: Int,
 ) -> Bool {
@@ -244,8 +245,8 @@ spec fn has_sends_before(
 spec fn has_receives_before(
   logs: Logs,
   from: [Size],
-  known: Map<Text, Ends>,
-  found: Map<Text, Ends>,
+  known: Map<Text, Route>,
+  found: Map<Text, Route>,
   process: Int,
   index: Int,
 ) -> Bool {
@@ -256,24 +257,19 @@ spec fn has_receives_before(
   }
 }
 
-spec fn look_up(known: Map<Text, Ends>, found: Map<Text, Ends>, id: Text) -> Ends? {
+spec fn look_up(known: Map<Text, Route>, found: Map<Text, Route>, id: Text) -> Route? {
   if found.has(id) { found.get(id) } else { known.get(id) }
 }
 
-spec fn is_send(message: Ends?, event: Event) -> Bool {
-  message is some(ends) and ends.send == event
+spec fn is_send(message: Route?, event: Event) -> Bool {
+  message is some(route) and route.send == event
 }
 
-spec fn is_receive(message: Ends?, event: Event) -> Bool {
-  message is some(ends) and ends.receive == event
+spec fn is_receive(message: Route?, event: Event) -> Bool {
+  message is some(route) and route.receive == event
 }
 
-spec fn are_ends(logs: Logs, id: Text, ends: Ends) -> Bool {
-  sends(logs, ends.send, id)
-    and every event: Event { receives(logs, event, id) == (ends.receive == event) }
-}
-
-// Whether a pass over the logs, one after another, meets the event before logs[process][index].
-spec fn is_before(event: Event, process: Int, index: Int) -> Bool {
-  event.process < process or (event.process == process and event.index < index)
+spec fn is_route_of(logs: Logs, id: Text, route: Route) -> Bool {
+  sends(logs, route.send, id)
+    and every event: Event { receives(logs, event, id) == (route.receive == event) }
 }

@@ -20,13 +20,13 @@ fn Addition.find_loop(self) -> List<Message>? {
   var replayed = copy @from, chain = List<Wait>()
   var place_in_chain: List<Size?> = List.filled(@entries.size, none)
   for first in 0..@entries.size {
-    invariant is_within(@from, replayed)
+    invariant is_no_later(@from, replayed)
       and is_consistent_cut(@grown, replayed)
       and can_replay(@grown, replayed)
     invariant chain.is_empty() and is_chain(@grown, replayed, chain, place_in_chain)
 
     while replayed[first] < @from[first] + @entries[first].size {
-      invariant is_within(@from, replayed)
+      invariant is_no_later(@from, replayed)
         and is_consistent_cut(@grown, replayed)
         and can_replay(@grown, replayed)
       invariant is_chain(@grown, replayed, chain, place_in_chain)
@@ -38,7 +38,7 @@ fn Addition.find_loop(self) -> List<Message>? {
 
       next = Event { process, index: replayed[process] }
       link = @links[process][next.index - @from[process]]
-      if link is :received_from(send) and not send.is_in(replayed) {
+      if link is :received_from(send) and not send.is_included_in(replayed) {
         place_in_chain[process] = chain.size
         chain.push(Wait { send, receive: next })
         continue

@@ -134,7 +134,7 @@ pub spec fn has_bad_addition(
 }
 
 // Whether the cut really has this fault, with the numbers that it gives.
-pub spec fn has_fault(logs: Logs, cut: [Size], fault: BadCut) -> Bool {
+pub spec fn has_bad_cut(logs: Logs, cut: [Size], fault: BadCut) -> Bool {
   match fault {
     :wrong_size(positions, log_count) =>
       positions == cut.size and log_count == logs.count() and positions != log_count

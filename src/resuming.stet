@@ -43,12 +43,12 @@ pub fn History.resume(
   history
 }
 
-fn index_carried(start: [Size], carried: [Carried]) -> Map<Text, Ends> fails BadStart {
+fn index_carried(start: [Size], carried: [Carried]) -> Map<Text, Route> fails BadStart {
   claim succeeds == is_start(start, carried, start.size)
   claim if succeeds { are_indexed_carried(carried, result) }
   claim if fails fault { has_bad_start(start, carried, start.size, fault) }
 
-  var messages = Map<Text, Ends>(), places = Map<Event, Size>()
+  var messages = Map<Text, Route>(), places = Map<Event, Size>()
   for place, message in carried {
     invariant is_start(start, carried[..place], start.size)
       and are_indexed_carried(carried[..place], messages)
@@ -59,10 +59,10 @@ fn index_carried(start: [Size], carried: [Carried]) -> Map<Text, Ends> fails Bad
     invariant every at in 0..place { places.has(carried[at].send) }
 
     Carried { id, send } = message
-    if send.process >= start.size or not send.is_in(start) { fail :not_inside(message) }
+    if send.process >= start.size or not send.is_included_in(start) { fail :not_inside(message) }
     if messages.get(id) is some(first) { fail :same_id(id, first.send, send) }
     if places.get(send) is some(first) { fail :same_send(send, carried[first].id, id) }
-    messages[id] = Ends { send, receive: none }
+    messages[id] = Route { send, receive: none }
     places[send] = place
   }
 
@@ -79,10 +79,10 @@ pub spec fn is_start(start: [Size], carried: [Carried], log_count: Int) -> Bool 
   }
 }
 
-spec fn are_indexed_carried(carried: [Carried], messages: Map<Text, Ends>) -> Bool {
+spec fn are_indexed_carried(carried: [Carried], messages: Map<Text, Route>) -> Bool {
   (every id: Text {
-    if messages.get(id) is some(ends) {
-      ends.receive is none and carried.has(Carried { id, send: ends.send })
+    if messages.get(id) is some(route) {
+      route.receive is none and carried.has(Carried { id, send: route.send })
     }
   }) and every message in carried { is_send(messages.get(message.id), message.send) }
 }

@@ -33,12 +33,15 @@ pub fn History.trim_within(edit self, limit: [Size], spares: Size = 0) fails Bad
   spec logs = (old self).kept()
 
   claim fails == not fits(logs, limit)
-  claim if fails fault { has_fault(logs, limit, fault) and identical(self, old self) }
+  claim if fails fault {
+    has_bad_cut(logs, limit, fault) and identical(self, old self)
+  }
+
   claim if succeeds {
     is_latest_start(logs, (old self).rollback_line(), uniform_spares(logs, spares), limit, @start)
   }
 
-  claim if succeeds { is_within(@start, limit) and is_trimmed(logs, @kept()) }
+  claim if succeeds { is_no_later(@start, limit) and is_trimmed(logs, @kept()) }
   claim never panics
   claim terminates
 
@@ -54,7 +57,7 @@ pub fn History.trim_per_log(edit self, spares: [Size], limit: [Size]? = none)
   claim succeeds == (spares.size == logs.count() and if limit is some(cut) { fits(logs, cut) })
   claim if fails BadSpares(fault) { has_bad_spares(logs, spares, fault) }
   claim if fails BadCut(fault) {
-    spares.size == logs.count() and limit is some(cut) and has_fault(logs, cut, fault)
+    spares.size == logs.count() and limit is some(cut) and has_bad_cut(logs, cut, fault)
   }
 
   claim if fails { identical(self, old self) }
@@ -62,7 +65,7 @@ pub fn History.trim_per_log(edit self, spares: [Size], limit: [Size]? = none)
     is_latest_start(logs, (old self).rollback_line(), spares, limit, @start)
   }
 
-  claim if succeeds and limit is some(cut) { is_within(@start, cut) }
+  claim if succeeds and limit is some(cut) { is_no_later(@start, cut) }
   claim if succeeds { is_trimmed(logs, @kept()) }
   claim never panics
   claim terminates
@@ -93,11 +96,11 @@ fn History.move_start(edit self, take cut: Cut) {
     @links[process] = @links[process].split_off(position - @start[process])
   }
 
-  @messages.retain((_, ends) => {
-    receive = ends.receive else return true
+  @messages.retain((_, route) => {
+    receive = route.receive else return true
 
-    // This can't call `is_in`. The prover takes the closure to be given any event at all, so it
-    // can't show that the cut has a position for that process.
+    // This can't call `is_included_in`. The prover takes the closure to be given any event at all,
+    // so it can't show that the cut has a position for that process.
     not (cut.get(receive.process) is some(position) and receive.index < position)
   })
 
@@ -126,7 +129,7 @@ fn History.latest_start(self, spares: [Size], limit: [Size]?) -> Cut {
 
   proved require spares.size == @logs.size and if limit is some(cut) { fits(@kept(), cut) }
   claim is_latest_start(@kept(), line, spares, limit, result)
-  claim is_recovery(@kept(), result) and if limit is some(cut) { is_within(result, cut) }
+  claim is_recovery(@kept(), result) and if limit is some(cut) { is_no_later(result, cut) }
 
   var bound = @rollback_line()
   for process in 0..@logs.size {
@@ -212,7 +215,7 @@ pub spec fn is_counted_back(
 
 // The cut isn't past the line in any log, nor past any of that many checkpoints before it.
 pub spec fn keeps_spares(logs: Logs, line: [Size], spares: [Size], cut: [Size]) -> Bool {
-  is_within(cut, line)
+  is_no_later(cut, line)
     and spares.size == line.size
     and every process in 0..line.size, position: Int {
       if is_restorable(logs, process, position)
@@ -232,7 +235,7 @@ pub spec fn is_latest_start(
 ) -> Bool {
   opaque
   may_start_at(logs, line, spares, limit, start) and every other: Cut {
-    if may_start_at(logs, line, spares, limit, other) { is_within(other, start) }
+    if may_start_at(logs, line, spares, limit, other) { is_no_later(other, start) }
   }
 }
 
@@ -244,7 +247,7 @@ pub spec fn may_start_at(
   cut: [Size],
 ) -> Bool {
   is_recovery(logs, cut)
-    and (if limit is some(outer) { is_within(cut, outer) })
+    and (if limit is some(outer) { is_no_later(cut, outer) })
     and keeps_spares(logs, line, spares, cut)
 }
 
