@@ -41,42 +41,81 @@ pub fn History.in_flight(self, cut: [Size]) -> List<Message> fails BadCut {
   claim terminates
 
   @check_fit(cut)
+
+  // A log's carried messages were all sent before its kept entries. So taking the two in turn, log
+  // by log, lists the sends in order with no need for a sort.
   var messages = List<Message>(), next_carried: Size = 0
-  for process, position in cut {
+  for process in 0..cut.size {
     invariant lists_in_flight_before(@kept(), cut, messages, process, 0)
-    invariant next_carried <= @carried.size
-      and every at, carried in @carried { (at < next_carried) == (carried.send.process < process) }
+    invariant is_first_carried(@carried, process, next_carried)
 
-    spec var index_done = 0
-    while @carried.get(next_carried) is some(carried) and carried.send.process == process {
-      invariant lists_in_flight_before(@kept(), cut, messages, process, index_done)
-      invariant 0 <= index_done <= @start[process]
-      invariant next_carried <= @carried.size and every at, each in @carried {
-        (at < next_carried) == is_before(each.send, process, index_done)
-      }
-
-      decreases @carried.size - next_carried
-
-      prove sends(@kept(), carried.send, carried.id)
-      spec index_done = carried.send.index + 1
-
-      next_carried += 1
-      route = @messages.get(carried.id) else never
-      if route.receive is some(receive) and receive.is_included_in(cut) { continue }
-      messages.push(Message { id: carried.id, send: carried.send, receive: route.receive })
-    }
-
-    for index in @start[process]..position {
-      invariant lists_in_flight_before(@kept(), cut, messages, process, index)
-
-      send = Event { process, index }
-      if @entry(send) is not :send(_) { continue }
-      if @link(send) is :sent_to(receive) and receive.is_included_in(cut) { continue }
-      messages.push(@message_of(send))
-    }
+    next_carried = @list_carried(edit messages, cut, process, next_carried)
+    @list_kept(edit messages, cut, process)
   }
 
   messages
+}
+
+// Lists those of one process's carried messages that are in flight. They begin at `first` in
+// `carried`, and this returns where the next process's begin. Their sends have no entries or links
+// any more, so each is looked up by its id.
+fn History.list_carried(
+  self,
+  edit messages: List<Message>,
+  cut: [Size],
+  process: Size,
+  first: Size,
+) -> Size {
+  spec logs = @kept()
+
+  proved require fits(logs, cut) and process < cut.size
+  proved require lists_in_flight_before(logs, cut, messages, process, 0)
+  proved require is_first_carried(@carried, process, first)
+  claim lists_in_flight_before(logs, cut, messages, process, @start[process])
+  claim is_first_carried(@carried, process + 1, result)
+
+  var next = first
+  while @carried.get(next) is some(carried) and carried.send.process == process {
+    invariant lists_in_flight_before(
+      logs,
+      cut,
+      messages,
+      process,
+      index_reached(logs, process, next),
+    )
+    invariant next <= @carried.size and every at, each in @carried {
+      (at < next) == is_before(each.send, process, index_reached(logs, process, next))
+    }
+
+    decreases @carried.size - next
+
+    prove sends(logs, carried.send, carried.id)
+
+    next += 1
+    route = @messages.get(carried.id) else never
+    if route.receive is some(receive) and receive.is_included_in(cut) { continue }
+    messages.push(route.with_id(carried.id))
+  }
+
+  next
+}
+
+// Lists the messages in flight that one process's kept entries send.
+fn History.list_kept(self, edit messages: List<Message>, cut: [Size], process: Size) {
+  spec logs = @kept()
+
+  proved require fits(logs, cut) and process < cut.size
+  proved require lists_in_flight_before(logs, cut, messages, process, @start[process])
+  claim lists_in_flight_before(logs, cut, messages, process + 1, 0)
+
+  for index in @start[process]..cut[process] {
+    invariant lists_in_flight_before(logs, cut, messages, process, index)
+
+    send = Event { process, index }
+    if @entry(send) is not :send(_) { continue }
+    if @link(send) is :sent_to(receive) and receive.is_included_in(cut) { continue }
+    messages.push(@message_of(send))
+  }
 }
 
 fn History.check_fit(self, cut: [Size]) fails BadCut {
@@ -108,5 +147,23 @@ spec fn lists_in_flight_before(
   are_in_order(messages) and every message: Message {
     messages.has(message)
       == (is_in_flight(logs, cut, message) and is_before(message.send, process, index))
+  }
+}
+
+// The carried messages before `first` are just those of the earlier processes.
+spec fn is_first_carried(carried: [Carried], process: Int, first: Size) -> Bool {
+  first <= carried.size
+    and every at, message in carried { (at < first) == (message.send.process < process) }
+}
+
+// How far into a log the walk is when `carried[next]` is next. It's at the start once that process
+// has no more.
+spec fn index_reached(logs: Logs, process: Size, next: Size) -> Int {
+  require process < logs.count()
+
+  if logs.carried.get(next) is some(message) and message.send.process == process {
+    message.send.index
+  } else {
+    logs.start[process]
   }
 }

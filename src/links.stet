@@ -8,6 +8,8 @@ type Link = unlinked | sent_to(Event) | received_from(Event)
 // Where a message is sent, and where it's received, if it is.
 data Route { send: Event, receive: Event? }
 
+fn Route.with_id(self, take id: Text) -> Message { Message { id, send: @send, receive: @receive } }
+
 fn History.link(self, event: Event) -> Link {
   proved require has_event(@kept(), event)
   claim every other: Event {
@@ -23,7 +25,8 @@ fn History.message_of(self, send: Event) -> Message {
   claim result.send == send and has_message(@kept(), result)
 
   :send(id) = @entry(send) else never
-  Message { id, send, receive: if @link(send) is :sent_to(receive) { receive } else { none } }
+  route = Route { send, receive: if @link(send) is :sent_to(receive) { receive } else { none } }
+  route.with_id(id)
 }
 
 // Returns the messages that the entries send or receive. They follow the cut `from`, and `known`
