@@ -1,7 +1,17 @@
 # cuts
-Finds the global moments that could have existed in the logs of several processes that exchange messages: where to roll back to after a crash, which messages to deliver again, which checkpoints to delete, and the first moment when a condition held in every process. A history can be added to, trimmed and resumed, so one can run for months.
+This package is for programs made of several processes that send each other messages, where each process keeps its own log and saves a checkpoint now and then. After a crash, they can't all just load their last checkpoints, since one may then remember a message that its sender has yet to send.
 
-Add it with `stet add PATH_TO_THIS_FOLDER local/cuts`, and then:
+From the logs, the package works out which checkpoints to go back to, and which messages to deliver again. It also finds the checkpoints that can never be used, and the first moment when a condition of yours could have held in every process. It only gives the answers, so storing checkpoints and delivering messages are up to your program.
+
+## Finding where to roll back to
+Make a project, and add the package to it:
+
+```sh
+stet new recovery tool empty
+cd recovery
+stet add PATH_TO_THIS_FOLDER local/cuts
+```
+Put this program in src/main.stet, and run it with `stet run`. It prints the four lines that are in its comments.
 
 ```stet
 import local/cuts { History }
@@ -30,45 +40,62 @@ fn main() {
   Console.print("{after_crash else []}")  // [4, 5]
 }
 ```
-demo/main.stet is a longer program.
+Process 1 took its last checkpoint after it received "thanks", but process 0 has no checkpoint that remembers sending that. So process 1 goes back to its first checkpoint. The answer `[2, 1]` says to keep two entries of log 0 and one of log 1. At that point "ask" has been sent and not received, so it has to be delivered again.
+
+demo/main.stet asks more questions, about a shop, a bank and a warehouse.
 
 ## Logs and cuts
 A log is a list of `:local`, `:checkpoint`, `:send(id)` and `:receive(id)` entries. Processes are numbered from 0, in the order of their logs. An `Event` names one entry by its `process` and `index`. A `Message` has an `id`, the event that sent it, and the one that received it, if any did.
 
-A **cut** has a position for each log, which is the number of its entries that are inside the cut. So a checkpoint at index 1 is restored by position 2. A history's **start** counts as a checkpoint too. Until a trim it's 0 in every log, and means starting over. A cut is **consistent** if all that's received inside it is sent inside it.
+A **cut** has a position for each log, which is the number of its entries that are inside the cut. So a checkpoint at index 1 is restored by position 2. A cut is **consistent** if all that's received inside it is sent inside it. A message is **in flight** across a cut if it's sent inside the cut, and received after it or never.
+
+A `History` holds the logs. Its **start** is the cut where they begin. That's 0 in every log, which means starting over, until you [trim it](#a-running-history). The **rollback line** is the latest consistent set of checkpoints. The start counts as a checkpoint too, so there's always a line, though it may keep nothing.
 
 | Call | What it does |
 |-|-|
 | `History.new(logs)` | Accepts logs that could have happened. It fails with `:causal_loop(messages)`, `:sent_twice`, `:received_twice` or `:never_sent`. Each names the entries at fault, and prints as a sentence. |
-| `add(lists)` | Adds a list of entries to the end of each log. Missing lists add nothing, and extra ones are processes that join, from position 0. It fails as `new` does, and then changes nothing. |
-| `add_from(positions, lists)` | The same, given the position at which each list begins. Entries before their log's end are skipped, without being compared. It fails with a `BadAddition`: `:wrong_size` unless there's one position for each list, or else `:past_the_end(process, end)` for the first list that begins past its log's end. A joining process's log ends at 0. |
-| `trim()` | Forgets every entry inside the rollback line, which becomes the start. That can hide a moment that you're watching for. |
-| `trim(spares)` | The same, but keeps that many checkpoints before the line in each log. See [Spare checkpoints](#spare-checkpoints). |
-| `trim_within(limit, spares = 0)` | Trims to the latest consistent set of checkpoints that's inside the limit and keeps the spares. The limit is a cut, which needn't be consistent. See [Watching for a moment](#watching-for-a-moment). |
-| `trim_per_log(spares, limit = none)` | The same, with a list that has a number of spares for each log. A list of the wrong size fails with `BadSpares.wrong_size`, before any limit is checked. |
-| `History.resume(start, carried, logs)` | Makes a history from a start, its carried messages in any order, and the entries from there on. It fails as `new` does, or with a `BadStart`: `:wrong_size`, `:not_inside`, `:same_id` or `:same_send`. |
-| `start`, `ends()`, `logs`, `carried` | The start, the end of each log, the kept entries, and the carried messages in the order of their sends. |
-| `rollback_line()` | Returns the latest consistent set of checkpoints, as a cut. |
-| `useless_checkpoints()` | Lists the kept checkpoints that are in no consistent set, even if every process takes one more at the end of its log. |
+| `start`, `ends()`, `logs` | These give the start, the end of each log, and the entries between the two. |
+| `rollback_line()` | Returns the rollback line, as a cut. |
+| `useless_checkpoints()` | Lists the checkpoints in `logs` that are in no consistent set, even if every process takes one more at the end of its log. |
 | `earliest_cut(holds)` | Returns the earliest consistent cut, from the start on, where `holds(process, position)` is true of every process, or none. A condition may come and go. |
-| `latest_cut(holds)` | The same, for the latest. |
-| `can_restore(process, position)` | Says whether a position is the start or is just after a kept checkpoint. |
+| `latest_cut(holds)` | Does the same, for the latest such cut. |
+| `can_restore(process, position)` | Says whether a position is the start or is just after a checkpoint in `logs`. |
 | `is_consistent(cut)` | Says whether a cut is consistent. |
-| `in_flight(cut)` | Lists the messages that are sent inside a cut, and received after it or never. They may be carried ones. |
+| `in_flight(cut)` | Lists the messages that are in flight across a cut. |
 
-The last two, and a trim with a limit, fail with a `BadCut` unless the cut has a position in every log, from its start to its end. A refusal changes nothing. An addition or `resume` also fails with `:too_long` if a log would end past 2^56, the largest `Size`.
+The last two fail with a `BadCut` unless the cut has a position in every log, from its start to its end.
 
 Leave the entries where they are:
 - **Don't shorten logs by hand.** A message whose receive was deleted looks lost, so `in_flight` lists it, and you'd deliver it twice. Use `trim` and `resume`.
 - **To delete a checkpoint, turn its entry into `:local`.** Taking it out would move every later entry.
 - **If a crash lost the end of a log,** a receive may be refused as `:never_sent`. Add each such send to the end of the crashed process's log (past its place in `ends()`, or `add_from` would skip it), and the rollback line will undo its receive.
 
-An addition takes time in proportion to its lists and the number of processes. That's on average, since now and then a list has to move as it grows. Any other call takes time in proportion to the kept entries, carried messages and processes, except that `useless_checkpoints` also sorts its answer, and `resume` the carried messages. With two or three million entries, `History.new` takes about half a second, and a question about a tenth of a second or less. A condition may be asked about every position from the start to the end of each log, so have it look its answer up, and not replay the log.
-
-A program with `must not panic` and `must terminate` can make any of these calls. Those lines cover its conditions too, so have them look things up with `get`.
-
 ## A running history
-This program, which is demo/running.stet, saves to files, which `stet needs --fix` allows in its package.stet. `Saved is Bytes` would work too.
+A program that runs for months can't keep all its logs. It adds new entries to its history as they come, and now and then **trims** it. A trim moves the start forward, as far as the rollback line, and forgets the entries inside it.
+- A message that's in flight across the new start is **carried**. The history remembers its id and its send, so `in_flight` still lists it.
+- **Spares** are checkpoints before the rollback line that a trim keeps, in case one on the line won't load. See [Spare checkpoints](#spare-checkpoints).
+- A **limit** is a cut that a trim mustn't pass. See [Watching for a moment](#watching-for-a-moment).
+
+| Call | What it does |
+|-|-|
+| `add(lists)` | Adds a list of entries to the end of each log. Missing lists add nothing, and extra ones are processes that join, from position 0. It fails as `new` does. |
+| `add_from(positions, lists)` | Does the same, given the position at which each list begins. Entries before their log's end are skipped, without being compared. It fails with a `BadAddition`: `:wrong_size` unless there's one position for each list, or else `:past_the_end(process, end)` for the first list that begins past its log's end. A joining process's log ends at 0. |
+| `trim()` | Forgets every entry inside the rollback line, which becomes the start. That can hide a moment that you're watching for. |
+| `trim(spares)` | Does the same, but keeps that many spares in each log. |
+| `trim_within(limit, spares = 0)` | Trims to the latest consistent set of checkpoints that's inside the limit and keeps the spares. The limit needn't be consistent. It fails with a `BadCut` unless the limit has a position in every log, from its start to its end. |
+| `trim_per_log(spares, limit = none)` | Does the same, with a list that has a number of spares for each log. A list of the wrong size fails with `BadSpares.wrong_size`, before any limit is checked. |
+| `carried` | Gives the carried messages, in the order of their sends. |
+| `History.resume(start, carried, logs)` | Makes a history from a start, its carried messages in any order, and the entries from there on. It fails as `new` does, or with a `BadStart`: `:wrong_size`, `:not_inside`, `:same_id` or `:same_send`. |
+
+A call that's refused changes nothing. An addition or `resume` also fails with `:too_long` if a log would end past 2^56, the largest `Size`.
+
+### The cycle and the recovery
+The program below, which is demo/running.stet, shows how to keep a history on disk and recover from it. Each process appends to a log file of its own, and history.json holds the trimmed history. A history only knows a message's id, so the program also keeps a *letter* for each message, with its addressee and its contents.
+- **`cycle` keeps the files small.** It loads the saved history, adds what's been logged since, and trims. It saves the result, and only then empties the log files.
+- **`recover` runs after a crash.** It restores the latest consistent checkpoints that all load, and undoes the entries after them. It returns that cut, and the letters that you have to deliver again.
+- **`main` plays out a short run.** Process 1 takes its only checkpoint before it receives b, so the recovery goes back to `[3, 2]` and delivers b again.
+
+To try it, put it in src/main.stet, run `stet needs --fix` to let it write its files, and then run `stet run`. **Run it in a fresh folder,** or first delete history.json, log-0.json and log-1.json. Otherwise it logs the same messages on top of the last run's, and fails with "message b is sent twice". It saves JSON, but `Saved is Bytes` would work too.
 
 ```stet
 import io
@@ -218,8 +245,10 @@ fn main() {
   }
 }
 ```
+
+Keep these in mind when you adapt it:
 - **Nothing is renumbered.** Positions and indexes count from each log's true beginning, in answers, in problems and in what a condition is asked. Only `logs` begins at the start, so an event is at `logs[process][index - start[process]]`.
-- **A message that's in flight across the start is carried.** Its id and its send are remembered, so it can still be received, once, and can't be sent again. It's carried until a trim passes its receive, so a lost one is carried for good.
+- **A carried message can still be received, once, and can't be sent again.** It's carried until a trim passes its receive, so a lost one is carried for good.
 - **Keep the contents and addressee of every message that's carried or sent from the start on.** A history only has ids, and your logs are deleted, so `save` keeps those letters in the same file as the history. It drops the rest.
 - **Reuse of a forgotten id can't be detected.** Every other message that was sent inside the start is forgotten. Receiving its id is refused as `:never_sent`, but sending it again makes a new message, which a stray copy of the old one would be matched with. So give each message an id of its own.
 - **A trim is for good,** so add a `:checkpoint` only once that checkpoint is safely stored. Trimming the same way again frees nothing while the rollback line stays where it is, as it does if a process stops taking checkpoints.
@@ -238,7 +267,9 @@ In case a checkpoint on the rollback line won't load, give each trim a number of
 - **A damaged checkpoint still counts as a spare** while its entry is kept. To stop that, resume with the entry turned into `:local`.
 
 ## Watching for a moment
-**A trim with no limit can hide the moment that you're watching for,** even if you search before every trim. It may forget where one process met your condition before another has met it. So watch from before the first trim, and let `watch` do all the trimming, in `cycle` too. This is demo/watching.stet.
+**A trim with no limit can hide the moment that you're watching for,** even if you search before every trim. It may forget where one process met your condition before another has met it. So watch from before the first trim, and let `watch` do all the trimming, in `cycle` too.
+
+This program, which is demo/watching.stet, waits for process 0 to be at position 1 while process 1 is at position 2. The first call of `watch` finds no such cut, so it trims only as far as `[0, 1]`. After one more entry, the second call finds it.
 
 ```stet
 import local/cuts { Cut, History }
@@ -273,6 +304,11 @@ fn main() {
 - **A log is kept from where its process first meets the condition,** even if that's always true of it, or has long been false again. After a rollback, that position could still be part of the moment.
 - **If you never roll back, a later limit is safe too,** and often frees much more. It's the answer of `history.earliest_cut((process, position) => position == ends[process] or holds(process, position))`, where `ends` is `history.ends()`. That search always has one.
 
+## Speed and panics
+An addition takes time in proportion to its lists and the number of processes. That's on average, since now and then a list has to move as it grows. Any other call takes time in proportion to the kept entries, carried messages and processes, except that `useless_checkpoints` also sorts its answer, and `resume` the carried messages. With two or three million entries, `History.new` takes about half a second, and a question about a tenth of a second or less. A condition may be asked about every position from the start to the end of each log, so have it look its answer up, and not replay the log.
+
+A program with `must not panic` and `must terminate` can make any of these calls. Those lines cover its conditions too, so have them look things up with `get`.
+
 ## What's proved
 These hold for all logs. After a trim, they're about the cuts from the start on, the kept entries and the carried messages.
 
@@ -288,7 +324,7 @@ These hold for all logs. After a trim, they're about the cuts from the start on,
 - The rollback line is made of checkpoints, and keeps as much of every log as any consistent choice of checkpoints.
 - The earliest cut meets your condition, and no consistent cut that meets it is earlier in any log. It's none only if there's no such cut. The same goes for the latest, the other way around.
 - Your condition is only asked about a process that exists, and a position from the start to the end of its log. One search asks at most once about each.
-- `can_restore`, `is_consistent` and `in_flight` answer exactly as [the table of calls](#logs-and-cuts) says, and no message is listed twice. A cut is refused only if it doesn't fit the logs.
+- `can_restore`, `is_consistent` and `in_flight` answer exactly as [Logs and cuts](#logs-and-cuts) says, and no message is listed twice. A cut is refused only if it doesn't fit the logs.
 - Every call ends without a panic, provided that your condition does too and memory doesn't run out. That's for any `Size`, which is a number from 0 to 2^56. Passing an `Int` outside that range, such as -1 spares, panics in your own code, so check a number from outside with `Size.of`.
 
 **Useless checkpoints**
