@@ -1,7 +1,7 @@
 # cuts
 This package is for programs made of several processes that send each other messages, where each process keeps its own log and saves a checkpoint now and then. After a crash, they can't all just load their last checkpoints, since one may then remember a message that its sender has yet to send.
 
-From the logs, the package works out which checkpoints to go back to, and which messages to deliver again. It also finds the checkpoints that can never be used, and the first moment when a condition of yours could have held in every process. It only gives the answers, so storing checkpoints and delivering messages are up to your program.
+From the logs, the package works out which checkpoints to go back to, and which messages to deliver again. It also finds the checkpoints that can never be used, and the first moment when a condition of yours could have held in every process. It only gives the answers, so storing checkpoints and delivering messages are up to your program. Read its [known limits](#known-limits) before you rely on it.
 
 ## Finding where to roll back to
 Make a project, and add the package to it:
@@ -173,7 +173,7 @@ fn load() -> (History, Map<Text, Letter>) {
   (history, letters)
 }
 
-// Run this as often as you like.
+// Run this from time to time, and less often while the start isn't moving.
 fn cycle(spares: Size) {
   var (history, letters) = load()
   history.trim(spares)
@@ -248,7 +248,7 @@ fn main() {
 
 Keep these in mind when you adapt it:
 - **Nothing is renumbered.** Positions and indexes count from each log's true beginning, in answers, in problems and in what a condition is asked. Only `logs` begins at the start, so an event is at `logs[process][index - start[process]]`.
-- **A carried message can still be received, once, and can't be sent again.** It's carried until a trim passes its receive, so a lost one is carried for good.
+- **A carried message can still be received, once, and can't be sent again.** It's carried until a trim passes its receive.
 - **Keep the contents and addressee of every message that's carried or sent from the start on.** A history only has ids, and your logs are deleted, so `save` keeps those letters in the same file as the history. It drops the rest.
 - **Reuse of a forgotten id can't be detected.** Every other message that was sent inside the start is forgotten. Receiving its id is refused as `:never_sent`, but sending it again makes a new message, which a stray copy of the old one would be matched with. So give each message an id of its own.
 - **A trim is for good,** so add a `:checkpoint` only once that checkpoint is safely stored. Trimming the same way again frees nothing while the rollback line stays where it is, as it does if a process stops taking checkpoints.
@@ -264,7 +264,6 @@ In case a checkpoint on the rollback line won't load, give each trim a number of
 - **A trim may keep more than you asked for.** The start has to be consistent. If the checkpoints that it counts back to include a receive and not its send, it's the latest consistent set before them. At worst it doesn't move.
 - **Give a process that has finished no spares,** as in `trim_per_log([1, 1, 0])`. One that stops taking checkpoints holds back, for good, any other that received what it sent after its oldest spare, and each trim then takes longer than the last. Have it take a checkpoint after its last send, and store that one with care, as there's none to fall back on.
 - **Only delete a checkpoint's file once you've saved a `start` that's past its position,** however many files that leaves. The search may choose any from there on, and it has an answer so long as none at the start is damaged.
-- **A damaged checkpoint still counts as a spare** while its entry is kept. To stop that, resume with the entry turned into `:local`.
 
 ## Watching for a moment
 **A trim with no limit can hide the moment that you're watching for,** even if you search before every trim. It may forget where one process met your condition before another has met it. So watch from before the first trim, and let `watch` do all the trimming, in `cycle` too.
@@ -303,6 +302,14 @@ fn main() {
 - **Once it has found the cut, it trims no more,** and gives that cut again. Go back to plain trims when you've dealt with it.
 - **A log is kept from where its process first meets the condition,** even if that's always true of it, or has long been false again. After a rollback, that position could still be part of the moment.
 - **If you never roll back, a later limit is safe too,** and often frees much more. It's the answer of `history.earliest_cut((process, position) => position == ends[process] or holds(process, position))`, where `ends` is `history.ends()`. That search always has one.
+
+## Known limits
+- **Checkpoints on uncoordinated timers can stop the start from moving.** If each process takes them on its own clock while messages flow, there may be no consistent set later than the start. A trim then frees nothing, and each takes longer than the last. Coordinate the checkpoints, and trim less often while `start` isn't moving.
+- **`resume` can't tell a damaged save from a true one.** One changed digit in a saved start can be accepted, and the rollback line may then name a checkpoint that was never taken. If your files can be damaged, save a checksum with the history, and check it before you resume.
+- **A lost message is carried for good, and slows every later trim.** No call gives up on a message, and each trim goes through all that are carried.
+- **A useless or damaged checkpoint uses up a spare.** A trim counts every checkpoint before the rollback line, so you may have fewer to fall back on than you asked for. To stop one from counting, resume with its entry turned into `:local`.
+- **A refusal names one lost send at a time, so putting back many is slow.** Each `:never_sent` costs another try of the whole addition.
+- **`stet run --wasm` fails on the first example,** with what the compiler calls a bug in Stet. Plain `stet run` works.
 
 ## Speed and panics
 An addition takes time in proportion to its lists and the number of processes. That's on average, since now and then a list has to move as it grows. Any other call takes time in proportion to the kept entries, carried messages and processes, except that `useless_checkpoints` also sorts its answer, and `resume` the carried messages. With two or three million entries, `History.new` takes about half a second, and a question about a tenth of a second or less. A condition may be asked about every position from the start to the end of each log, so have it look its answer up, and not replay the log.

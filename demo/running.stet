@@ -73,7 +73,7 @@ fn load() -> (History, Map<Text, Letter>) {
   (history, letters)
 }
 
-// Run this as often as you like.
+// Run this from time to time, and less often while the start isn't moving.
 fn cycle(spares: Size) {
   var (history, letters) = load()
   history.trim(spares)
