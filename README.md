@@ -317,45 +317,53 @@ An addition takes time in proportion to its lists and the number of processes. T
 A program with `must not panic` and `must terminate` can make any of these calls. Those lines cover its conditions too, so have them look things up with `get`.
 
 ## What's proved
-These hold for all logs. After a trim, they're about the cuts from the start on, the kept entries and the carried messages.
+These hold for all logs. After a trim, they're about the cuts from the start on, the kept entries and the carried messages. Each link names the function whose claims say so. The terms that they use are defined at the ends of the source files, and the main ones in cuts.stet.
 
 **Accepting logs**
-- Logs are accepted exactly when they could have happened: no id is sent or received twice, every receive has a send, and all the entries can be put in one order that has each after its causes. So accepted logs have no causal loop.
-- An addition is accepted exactly when the longer logs could have happened and none would end past 2^56. The history then has just those logs. A refused addition changes nothing.
-- `add_from` is accepted exactly when there's a position for each list, none is past its log's end, and `add` would accept the entries past those ends. It adds just those, so a log ends at its old end or its list's, whichever is later. A refusal changes nothing, and names the first list that begins too late, if any does and the size is right.
-- `resume` is accepted exactly when the start has a position for each log, the carried messages were sent inside the start and share no id or send, and `add` would accept the entries.
-- Whenever logs, an addition, a start, a cut or spares are refused, the problem that you're shown is really there.
+- Logs are accepted exactly when they could have happened: no id is sent or received twice, every receive has a send, and all the entries can be put in one order that has each after its causes. So accepted logs have no causal loop ([`new`](cuts.stet)).
+- An addition is accepted exactly when the longer logs could have happened and none would end past 2^56. The history then has just those logs. A refused addition changes nothing ([`add`](src/adding.stet)).
+- `add_from` is accepted exactly when there's a position for each list, none is past its log's end, and `add` would accept the entries past those ends. It adds just those, so a log ends at its old end or its list's, whichever is later. A refusal changes nothing, and names the first list that begins too late, if any does and the size is right ([`add_from`](src/adding.stet)).
+- `resume` is accepted exactly when the start has a position for each log, the carried messages were sent inside the start and share no id or send, and `add` would accept the entries ([`resume`](src/resuming.stet)).
+- Whenever logs, an addition, a start, a cut or spares are refused, the problem that you're shown is really there (each call's `if fails` claims, in the terms of [src/problems.stet](src/problems.stet)).
 
 **Answers**
-- No cut that's returned includes an event without all its causes, however far back they're followed. An event's causes are the earlier entries of its log, the send of what it receives, and their causes in turn.
-- The rollback line is made of checkpoints, and keeps as much of every log as any consistent choice of checkpoints.
-- The earliest cut meets your condition, and no consistent cut that meets it is earlier in any log. It's none only if there's no such cut. The same goes for the latest, the other way around.
-- Your condition is only asked about a process that exists, and a position from the start to the end of its log. One search asks at most once about each.
-- `can_restore`, `is_consistent` and `in_flight` answer exactly as [Logs and cuts](#logs-and-cuts) says, and no message is listed twice. A cut is refused only if it doesn't fit the logs.
-- Every call ends without a panic, provided that your condition does too and memory doesn't run out. That's for any `Size`, which is a number from 0 to 2^56. Passing an `Int` outside that range, such as -1 spares, panics in your own code, so check a number from outside with `Size.of`.
+- No cut that's returned includes an event without all its causes, however far back they're followed ([`rollback_line`](src/latest.stet), [`earliest_cut`](src/earliest.stet), [`latest_cut`](src/latest.stet)). An event's causes are the earlier entries of its log, the send of what it receives, and their causes in turn.
+- The rollback line is made of checkpoints, and keeps as much of every log as any consistent choice of checkpoints ([`rollback_line`](src/latest.stet)).
+- The earliest cut meets your condition, and no consistent cut that meets it is earlier in any log. It's none only if there's no such cut ([`earliest_cut`](src/earliest.stet)). The same goes for the latest, the other way around ([`latest_cut`](src/latest.stet)).
+- Your condition is only asked about a process that exists, and a position from the start to the end of its log. One search asks at most once about each ([`earliest_cut`](src/earliest.stet), [`latest_cut`](src/latest.stet), [`earliest_cut_is_safe`](proved/conditions.stet), [`latest_cut_is_safe`](proved/conditions.stet)).
+- [`can_restore`](src/latest.stet), [`is_consistent`](src/crossing.stet) and [`in_flight`](src/crossing.stet) answer exactly as [Logs and cuts](#logs-and-cuts) says, and no message is listed twice. A cut is refused only if it doesn't fit the logs.
+- Every call ends without a panic, provided that your condition does too and memory doesn't run out (each call's `never panics` and `terminates`, and for the searches, [`earliest_cut_is_safe`](proved/conditions.stet) and [`latest_cut_is_safe`](proved/conditions.stet)). That's for any `Size`, which is a number from 0 to 2^56. Passing an `Int` outside that range, such as -1 spares, panics in your own code, so check a number from outside with `Size.of`.
 
 **Useless checkpoints**
-- A checkpoint is listed as useless, once, exactly when it's in no consistent set, even if each other process may also stop at the end of its log. It stays useless however the logs grow, even if processes join.
-- One that isn't listed is in a consistent set if every process's next entry is a checkpoint. If they log other things first, it may still become useless.
-- If you turn useless checkpoints into `:local` entries, the logs are still accepted. That doesn't change the rollback line or which other checkpoints are useless, now or however the logs grow.
+- A checkpoint is listed as useless, once, exactly when it's in no consistent set, even if each other process may also stop at the end of its log ([`useless_checkpoints`](src/useless.stet)). It stays useless however the logs grow, even if processes join ([`useless_checkpoints_stay_useless`](proved/useless.stet)).
+- One that isn't listed is in a consistent set if every process's next entry is a checkpoint ([`other_checkpoints_can_be_used`](proved/useless.stet)). If they log other things first, it may still become useless.
+- If you turn useless checkpoints into `:local` entries, the logs are still accepted ([`logs_are_accepted_after_deleting`](proved/useless.stet)). That doesn't change the rollback line or which other checkpoints are useless, now or however the logs grow ([`deleting_costs_nothing`](proved/useless.stet)).
 
-**Trimming, resuming and rolling back**
-- A trim with no spares moves the start to the rollback line. With spares, it counts that many checkpoints back from the line in each log, and starts there if those are consistent. If they aren't, it starts at the latest consistent set before them, which may free nothing.
-- With a limit, or a number of spares for each log, the start is the latest consistent set of checkpoints that's inside the limit and keeps the spares. So no entry from the limit on is forgotten. Such a trim is refused exactly when the spares are of the wrong size or else the limit doesn't fit, and then changes nothing.
-- A trim keeps exactly the entries from the new start on. It carries exactly the messages in flight across that start, in the order of their sends.
-- A trim never forgets a spare that you asked for. If a process could restore one of that many checkpoints before the rollback line, it still can afterward. Useless and damaged checkpoints count toward that number.
-- Resuming from a history's own start, carried messages in any order and entries gives the same history.
-- However you add, trim and resume in that way, if you reuse no id, you get the same answers as if nothing had been trimmed. That goes for whether an addition is accepted, the rollback line, the useless checkpoints among those kept, and the consistency and messages in flight of every cut from the start on.
-- If no trim has passed a position where your condition holds, the earliest cut is the same as if nothing had been trimmed.
-- Unless a checkpoint at the start is damaged, the search that `recover` makes finds a cut, and it's the same as if nothing had been trimmed.
-- The `resume` that undoes the entries after a consistent set of checkpoints, as in `recover`, is always accepted. It leaves the start where it is, makes that cut the rollback line, and leaves the same messages in flight across it. One that drops every entry after a plain trim is accepted too, and carries what was in flight across the line.
+**Trims**
+- A trim with no spares moves the start to the rollback line ([`trim`](src/trimming.stet)). With spares, it counts that many checkpoints back from the line in each log, and starts there if those are consistent ([`consistent_spares_become_the_start`](proved/trims.stet)). If they aren't, it starts at the latest consistent set before them, which may free nothing ([`trim`](src/trimming.stet)).
+- With a limit, or a number of spares for each log, the start is the latest consistent set of checkpoints that's inside the limit and keeps the spares. Such a trim is refused exactly when the spares are of the wrong size or else the limit doesn't fit, and then changes nothing ([`trim_within`](src/trimming.stet), [`trim_per_log`](src/trimming.stet)).
+- No entry from the limit on is forgotten ([`no_trim_forgets_past_its_limit`](proved/trims.stet)).
+- A trim keeps exactly the entries from the new start on. It carries exactly the messages in flight across that start, in the order of their sends (each trim's claim of [`is_trimmed`](src/trimming.stet), and the claims on [`History`](cuts.stet)).
+- A trim never forgets a spare that you asked for. If a process could restore one of that many checkpoints before the rollback line, it still can afterward ([`no_trim_forgets_a_spare`](proved/trims.stet)). Useless and damaged checkpoints count toward that number.
+
+**A running history**
+- Resuming from a history's own start, carried messages in any order and entries gives the same history ([`resuming_gives_the_same_history`](proved/running.stet)).
+- However you add, trim and resume in that way, if you reuse no id, the history stays a trimmed form of the whole logs ([`a_history_begins_in_step`](proved/running.stet), [`trims_stay_in_step`](proved/running.stet), [`additions_stay_in_step`](proved/running.stet), [`add_from_skips_the_same`](proved/running.stet)). So these are the same as if nothing had been trimmed:
+  - whether an addition is accepted ([`additions_stay_in_step`](proved/running.stet))
+  - the rollback line ([`trimming_keeps_the_rollback_line`](proved/running.stet))
+  - the useless checkpoints among those kept ([`trimming_keeps_useless_checkpoints`](proved/running.stet))
+  - the consistency and messages in flight of every cut from the start on ([`trimming_keeps_later_cuts`](proved/running.stet))
+- If no trim has passed a position where your condition holds, the earliest cut is the same as if nothing had been trimmed ([`trimming_keeps_the_moment`](proved/running.stet)).
+- Unless a checkpoint at the start is damaged, the search that `recover` makes finds a cut, and it's the same as if nothing had been trimmed ([`trimming_keeps_the_fallback`](proved/running.stet)).
+
+**Rollbacks**
+- The `resume` that undoes the entries after a consistent set of checkpoints, as in `recover`, is always accepted. It leaves the start where it is, makes that cut the rollback line, and leaves the same messages in flight across it ([`undoing_entries_keeps_the_start`](proved/rollbacks.stet)).
+- One that drops every entry after a plain trim is accepted too, and carries what was in flight across the line ([`dropping_all_after_a_trim_is_accepted`](proved/rollbacks.stet)). Don't recover that way, as the trim forgets your spares.
 
 ### Where the proofs stop
 - "The same as if nothing had been trimmed" isn't proved across a rollback, or any other resume from entries that you've changed. From then on, it compares with the history that you resumed.
 - The example programs aren't proved themselves. That includes their files, the order of their steps, the letters that they keep and the limits that they work out.
 - The two searches are proved for a condition that looks its answer up in any set of positions, which stands for every condition that always returns. `stet prove` notes that a few lines of src/earliest.stet aren't proved where nothing calls them. They're proved for the call in proved/conditions.stet.
-
-To read the claims themselves, see the top of each function, and proved/ for those that compare several calls. Their terms are defined at the ends of cuts.stet and of the files in src/.
 
 ## What's only tested
 - That wherever the power fails in `cycle` or `recover`, a recovery gives the cut of the whole logs, keeps the spares and has every letter to deliver. demo/running.tests tries that with two processes and damaged checkpoints.
