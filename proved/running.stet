@@ -79,8 +79,10 @@ pub proof fn trimming_keeps_the_rollback_line(whole: History, running: History) 
 
   same_cuts(whole.kept(), running.kept())
 
-  // The start is a recovery, so the whole logs' line isn't before it, and is one of what's kept.
+  // The start is a recovery, so the whole logs' line isn't before it.
   prove is_no_later(running.start, whole.rollback_line())
+
+  // So that line is a recovery of what's kept, too.
   prove is_recovery(running.kept(), whole.rollback_line())
 }
 

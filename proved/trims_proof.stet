@@ -23,9 +23,4 @@ proof fn latest_start_is_counted(logs: Logs, spares: [Size], start: [Size]) {
 proof fn spares_are_restorable(logs: Logs, line: [Size], spares: [Size], kept: Logs) {
   require is_trimmed(logs, kept) and keeps_spares(logs, line, spares, kept.start)
   claim has_kept_spares(logs, line, spares, kept)
-
-  prove every process in 0..line.size, position in 0..=line[process] {
-    range_list(position, line[process]).count(at => is_restorable(logs, process, at))
-      == checkpoints_between(logs, process, position, line[process])
-  }
 }

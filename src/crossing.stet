@@ -46,8 +46,9 @@ pub fn History.in_flight(self, cut: [Size]) -> List<Message> fails BadCut {
   // by log, lists the sends in order with no need for a sort.
   var messages = List<Message>(), next_carried: Size = 0
   for process in 0..cut.size {
+    // The earlier logs are done, and `next_carried` has passed just their messages.
     invariant lists_in_flight_before(@kept(), cut, messages, process, 0)
-    invariant is_first_carried(@carried, process, next_carried)
+      and is_first_carried(@carried, process, next_carried)
 
     next_carried = @list_carried(edit messages, cut, process, next_carried)
     @list_kept(edit messages, cut, process)
